@@ -1,0 +1,147 @@
+// One attempt at a beach. A player can only do two things: type a letter, and finish the word.
+import ./beach { Beach }
+import ./fox { Memory }
+import ./grid { Cell, distance, step_toward }
+
+pub type Letter = u8 where 'A' <= it <= 'Z'
+pub type Outcome = playing | won | lost
+
+// Why the fox took a step.
+pub type Reason = lured | unconvinced | free_move
+pub data Step { to: Cell, reason: Reason }
+
+// A word that's unfinished or unlisted is a stumble.
+pub type Verdict = listed | unfinished | unlisted
+pub data Turn { word: Text, verdict: Verdict }
+
+pub type Game {
+  pub readonly beach: Frozen<Beach>,
+  pub readonly fox: Cell,
+  // He has a memory for each stone, in the same order.
+  pub readonly record: List<Memory>,
+  pub readonly typed: Text = "",
+  // Where he stood before the first letter of the word that's being typed.
+  pub readonly word_start: Cell,
+  pub readonly trail: List<Step> = [],
+  pub readonly turns: List<Turn> = [],
+  pub readonly outcome: Outcome = :playing,
+}
+  claim @record.size == @beach.stones.size
+  claim every i, memory in @record { memory.word == @beach.stones[i].word }
+  claim (@outcome == :lost) == (@fox == @beach.nest)
+  claim if @outcome == :won { @beach.is_in_dunes(@fox) }
+
+pub fn Game.new(take beach: Beach) -> Game {
+  claim result.outcome == :playing and result.fox == beach.fox_start and result.typed.is_empty()
+  claim every memory in result.record { memory.tricks == 0 }
+
+  start = beach.fox_start
+  record = beach.stones.map(stone => Memory { word: stone.word })
+  Game { beach: Frozen.of(beach), fox: start, word_start: start, record }
+}
+
+// The stone that he's running toward, by its position in the beach's list.
+pub fn Game.guess(self) -> Int? { fox.guess(@record, @typed) }
+
+pub fn Game.steps_from_nest(self) -> Int { distance(@fox, @beach.nest) }
+
+pub fn Game.stumbles(self) -> Int { @turns.count(turn => turn.verdict != :listed) }
+
+// What the letters so far would count as, if the word ended here.
+pub fn Game.verdict(self) -> Verdict {
+  claim (result == :listed) == @beach.words.has(@typed)
+  claim (result == :unlisted) == (every word in @beach.words { not word.starts_with(@typed) })
+
+  if @beach.words.has(@typed) { return :listed }
+  if @beach.words.any(word => word.starts_with(@typed)) { :unfinished } else { :unlisted }
+}
+
+pub fn Game.type_letter(edit self, letter: Letter) {
+  spec was_playing = old @outcome == :playing
+  claim if not was_playing { identical(self, old self) }
+  claim if was_playing { @typed.bytes == old @typed.bytes + [letter] }
+  claim if was_playing {
+    goal = match fox.guess(old @record, @typed) {
+      some(stone) => @beach.stones[stone].cell
+      none => @beach.nest
+    }
+
+    @fox == step_toward(old @fox, goal) and @outcome != :won
+  }
+
+  claim @record == old @record and @turns == old @turns and @word_start == old @word_start
+  claim identical(@beach, old @beach)
+
+  // No letter lets him leap at the nest.
+  claim distance(old @fox, @fox) <= 1
+
+  if @outcome != :playing { return }
+  @typed.push(letter)
+  guess = fox.guess(@record, @typed)
+  @fox = step_toward(@fox, @beach.goal(guess))
+  @trail.push(Step { to: @fox, reason: if guess is none { :unconvinced } else { :lured } })
+  if @fox == @beach.nest { @outcome = :lost }
+}
+
+pub fn Game.finish_word(edit self) {
+  spec has_word = old @outcome == :playing and not old @typed.is_empty()
+  spec is_listed = (old @beach).words.has(old @typed)
+  spec nest = old @beach.nest
+  spec nearest = min(distance(old @word_start, nest), distance(old @fox, nest))
+  claim if not has_word { identical(self, old self) }
+  claim if has_word { @typed.is_empty() and @word_start == @fox }
+  claim if has_word { @record == fox.learn(old @record, old @typed) }
+  claim if has_word {
+    @turns == old @turns + [Turn { word: old @typed, verdict: (old self).verdict() }]
+  }
+
+  claim if has_word {
+    (@outcome == :won) == (is_listed and @beach.is_in_dunes(@fox))
+  }
+
+  claim if has_word and not is_listed { distance(@fox, nest) == max(0, nearest - 1) }
+  claim identical(@beach, old @beach)
+
+  // Finishing a listed word never costs a step, and a stumble is never a way to gain ground.
+  claim if is_listed { @fox == old @fox }
+  claim if has_word and not is_listed {
+    distance(@fox, nest) < distance(old @fox, nest)
+      and distance(@fox, nest) <= distance(old @word_start, nest)
+  }
+
+  if @outcome != :playing or @typed.is_empty() { return }
+  verdict = @verdict()
+  if verdict != :listed { @take_free_move() } else if @beach.is_in_dunes(@fox) { @outcome = :won }
+
+  @record = fox.learn(@record, @typed)
+  @turns.push(Turn { word: replace(edit @typed, ""), verdict })
+  @word_start = @fox
+}
+
+// He wins back whatever ground the word cost him, and one step more. With a move of a fixed length,
+// it would pay to type out a long stone and stumble on purpose.
+fn Game.take_free_move(edit self) {
+  require @outcome == :playing
+
+  nest = @beach.nest
+  remaining = max(0, min(distance(@word_start, nest), distance(@fox, nest)) - 1)
+  while distance(@fox, nest) > remaining {
+    invariant distance(@fox, nest) >= remaining
+
+    @fox = step_toward(@fox, nest)
+    @trail.push(Step { to: @fox, reason: :free_move })
+  }
+
+  if @fox == nest { @outcome = :lost }
+}
+
+// The game as it would be after typing these letters and finishing the word.
+pub fn Game.after(self, letters: Str) -> Game {
+  var game = self
+  for byte in letters.bytes {
+    game.type_letter(Letter.of(byte) else panic("words are in capitals"))
+  }
+
+  game.finish_word()
+  game
+}
