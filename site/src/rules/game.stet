@@ -145,3 +145,9 @@ pub fn Game.after(self, letters: Str) -> Game {
   game.finish_word()
   game
 }
+
+// The game as it would be after spelling this word, unless the letters so far rule that out.
+pub fn Game.completing(self, word: Str) -> Game? {
+  if @outcome != :playing { return none }
+  @after(try word.strip_prefix(@typed))
+}
