@@ -1,0 +1,23 @@
+// Where things go in the picture. Its units are scaled to whatever size the canvas has.
+import ../rules/grid { Cell }
+
+pub const width = 1000.0
+pub const height = 730.0
+pub const shoreline = 640.0
+
+pub data Point { x: F64, y: F64 }
+
+pub fn center_of(cell: Cell) -> Point {
+  Point { x: 80.0 + 30.0 * F64(cell.column), y: 92.0 + 48.0 * F64(cell.row) }
+}
+
+pub fn Point.moved(self, x: F64, y: F64) -> Point { Point { x: @x + x, y: @y + y } }
+
+pub fn Point.distance_to(self, other: Point) -> F64 { (other.x - @x).hypot(other.y - @y) }
+
+pub fn Point.part_way_to(self, other: Point, part: F64) -> Point {
+  @moved((other.x - @x) * part, (other.y - @y) * part)
+}
+
+// Words are drawn larger on a small canvas, so that they can still be read on a phone.
+pub fn text_size(canvas_width: F64) -> F64 { (11_000.0 / canvas_width).clamp(21.0, 28.0) }
