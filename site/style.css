@@ -15,7 +15,7 @@
   --font-letters: ui-monospace, Menlo, Consolas, "DejaVu Sans Mono", monospace;
 }
 
-body { background: var(--paper); color: var(--ink) }
+body, .game { background: var(--paper); color: var(--ink) }
 
 /* The beach is as large as it can be while the whole game still fits in the window. */
 .game {
@@ -45,3 +45,8 @@ body { background: var(--paper); color: var(--ink) }
 }
 
 .stage canvas { position: absolute; inset: 0; width: 100%; height: 100% }
+
+.side { grid-area: side; display: flex; flex-direction: column; gap: 10px }
+.tip { margin: 0 4px; color: var(--faint); font: italic 1.05rem / 1.35 var(--font-heading) }
+.actions { display: flex; gap: 8px }
+.actions button { flex: 1 }

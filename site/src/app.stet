@@ -1,8 +1,55 @@
-import ./stage { Stage }
+import icons { Icon }
+import ./rules/game { Letter }
+import ./session
+import ./views/mind { Mind, Turns }
+import ./views/spelling { Spelling }
+import ./views/stage { Stage }
 
 view Page() {
-  <main class="game light">
+  // A click leaves the focus where it is. Otherwise the Enter that's meant to finish a word would
+  // press the last button that was clicked.
+  <main
+    id="game"
+    class="game light"
+    tabindex="-1"
+    on.keydown={press(event)}
+    on.mousedown.prevent={}
+  >
     <header><h1>"The Broken Wing Trick"</h1></header>
-    <div class="stage"><Stage/></div>
+    <div class="stage">
+      <Stage/>
+      <Spelling/>
+    </div>
+    <Turns/>
+    <div class="side">
+      <Mind/>
+      <p class="tip">{session.level.tip}</p>
+      <div class="actions">
+        <button on.click={session.start_over()}><Icon name={icons.rotate_ccw}/>"Start over"</button>
+      </div>
+    </div>
   </main>
+}
+
+fn press(event: KeyEvent) {
+  if event.ctrl or event.meta or event.alt { return }
+  if letter_of(event.key) is some(letter) {
+    Window.focus("game")
+
+    // A letter can't be taken back, so a key that's held a little too long counts once.
+    if not event.repeat { session.type_letter(letter) }
+  } else if event.key is "Enter" | " " and event.target_is_self {
+    session.finish_word()
+  } else if event.key is "Backspace" | "Delete" {
+    session.refuse_to_erase()
+  } else {
+    return
+  }
+
+  event.prevent_default()
+}
+
+fn letter_of(key: Str) -> Letter? {
+  if key.size != 1 { return none }
+  Letter.of(key.upper_ascii()[0])
 }

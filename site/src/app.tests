@@ -1,10 +1,79 @@
-import test_tabs { css, open_tab, wait }
+import test_tabs { css, wait }
+import ./helpers { guess, open_game, spell, steps, turns, type_letters, typed }
 
-test "the beach is drawn, with green dunes and yellow sand" with test_tabs {
-  tab = open_tab("/")
-  wait(100ms)
+with test_tabs
+
+test "the beach is drawn, with green dunes and yellow sand" {
+  tab = open_game()
+  wait(200ms)
   scale = tab.bounding_box(css("#ground")).width / 1000.0
   dune = tab.color_at(css("#ground"), 860.0 * scale, 188.0 * scale)
   sand = tab.color_at(css("#ground"), 140.0 * scale, 200.0 * scale)
   expect dune.g > dune.r and sand.r > sand.g > sand.b
+}
+
+test "the guess and the distance follow each letter of CARPET" {
+  tab = open_game()
+  var seen: List<Text> = ["{guess(tab)} {steps(tab)}"]
+  for letter in "CARPET".chars {
+    type_letters(tab, "{letter}")
+    seen.push("{guess(tab)} {steps(tab)}")
+  }
+
+  expect seen
+    == ["Your eggs 3", "CARP 4", "CARP 5", "CARP 6", "CARP 7", "Your eggs 6", "Your eggs 5"]
+  expect tab.texts(css(".tiles .lured")).join("") == "CARP"
+  expect tab.is_visible("Press Enter to finish the word.")
+  tab.press("space")
+  expect typed(tab) == "" and steps(tab) == "5" and turns(tab) == ["CARPET"]
+  expect tab.is_visible("1 word, par 3")
+}
+
+test "letters can't be taken back" {
+  tab = open_game()
+  type_letters(tab, "CAR")
+  tab.press(each("backspace", "delete"))
+  expect typed(tab) == "CAR" and steps(tab) == "6"
+  expect tab.is_visible("Letters can't be taken back.")
+  wait(2s)
+  expect tab.is_visible("Keep going.")
+}
+
+test "an unfinished word and an unlisted one each give a free move" {
+  tab = open_game()
+  spell(tab, "WHISKER CARP")
+  expect steps(tab) == "5"
+  type_letters(tab, "PUFT")
+  expect tab.is_visible("That's not on your list. Enter gives it up.")
+  tab.press("enter")
+  expect steps(tab) == "4"
+  expect turns(tab) == ["WHISKER", "CARP unfinished: free move", "PUFT unlisted: free move"]
+}
+
+test "shortcuts, digits, a held key and a spare Enter cost nothing" {
+  tab = open_game()
+  for key in ["enter", "ctrl+c", "alt+p", "7", "é", "shift+c"] { tab.press(key) }
+  tab.key_down("a")
+  tab.key_repeat("a")
+  tab.key_up("a")
+  expect typed(tab) == "CA" and steps(tab) == "5" and turns(tab).is_empty()
+}
+
+test "after a click on Start over, Enter still finishes words" {
+  tab = open_game()
+  spell(tab, "PUFFIN")
+  type_letters(tab, "WH")
+  tab.click("Start over")
+  expect typed(tab) == "" and steps(tab) == "3" and turns(tab).is_empty()
+  spell(tab, "CARPET")
+  expect turns(tab) == ["CARPET"]
+}
+
+test "Enter on a button presses the button, and doesn't end the word" {
+  tab = open_game()
+  type_letters(tab, "CA")
+  tab.press_in("Start over", "enter")
+  expect steps(tab) == "3" and turns(tab).is_empty()
+  spell(tab, "CARPET")
+  expect turns(tab) == ["CARPET"]
 }

@@ -1,6 +1,33 @@
 // The game that's being played, and all that the player can do to it.
-import ./rules/game { Game }
+import ./rules/game { Game, Letter }
 import ./rules/levels { levels }
 
 pub var level = levels[0]
 pub var game = Game(levels[0].beach)
+
+// This counts the games that have been started, so that the picture can tell a new one.
+pub var attempt = 0
+
+pub live is_erasing_refused = refuse_to_erase.running
+
+pub fn type_letter(letter: Letter) {
+  refuse_to_erase.stop()
+  @game.type_letter(letter)
+}
+
+pub fn finish_word() {
+  refuse_to_erase.stop()
+  @game.finish_word()
+}
+
+// Backspace does nothing, and the page says so for as long as this runs.
+pub action refuse_to_erase() {
+  restart if running
+
+  await sleep(1500ms)
+}
+
+pub fn start_over() {
+  @game = Game(@level.beach)
+  @attempt += 1
+}

@@ -1,10 +1,10 @@
 // The picture is two canvases: the ground, which seldom changes, and the scene on top of it.
 import browser
-import ./picture/ground
-import ./picture/layout
-import ./picture/paint { Pen }
-import ./picture/scene
-import ./session
+import ../picture/ground
+import ../picture/layout
+import ../picture/paint { Pen }
+import ../picture/scene
+import ../session
 
 pub view Stage() {
   <canvas id="ground" aria-hidden="true"></canvas>

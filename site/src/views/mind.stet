@@ -1,0 +1,41 @@
+// The fox's guess and where he stands, in words. A screen reader hears it after each letter.
+import ../rules/game { Game }
+import ../session
+
+pub view Mind() {
+  game = session.game
+
+  <section class="mind" role="status" class.lured={game.guess() is not none}>
+    <p class="guess">
+      <small>"The fox's guess "</small>
+      if game.guess() is some(stone) {
+        <strong>{game.record[stone].word}</strong>
+      } else {
+        <strong>"Your eggs"</strong>
+      }
+    </p>
+    <p class="steps" class.close={game.steps_from_nest() <= 2}>
+      <strong>"{game.steps_from_nest()} "</strong>
+      <small>
+        if game.steps_from_nest() == 1 { "step from the nest" } else { "steps from the nest" }
+      </small>
+    </p>
+  </section>
+}
+
+// The words that have been played so far.
+pub view Turns() {
+  <div class="turns">
+    <p class="count">
+      "{session.game.turns.size.with_noun("word", "words")}, par {session.level.par}"
+    </p>
+    <ol aria-label="Words played">
+      for i, turn in session.game.turns key i {
+        <li class.stumble={turn.verdict != :listed}>
+          {turn.word}
+          if turn.verdict != :listed { <small>" {turn.verdict.name}: free move"</small> }
+        </li>
+      }
+    </ol>
+  </div>
+}
