@@ -3,15 +3,6 @@ import ./helpers { guess, open_game, spell, steps, turns, type_letters, typed }
 
 with test_tabs
 
-test "the beach is drawn, with green dunes and yellow sand" {
-  tab = open_game()
-  wait(200ms)
-  scale = tab.bounding_box(css("#ground")).width / 1000.0
-  dune = tab.color_at(css("#ground"), 860.0 * scale, 188.0 * scale)
-  sand = tab.color_at(css("#ground"), 140.0 * scale, 200.0 * scale)
-  expect dune.g > dune.r and sand.r > sand.g > sand.b
-}
-
 test "the guess and the distance follow each letter of CARPET" {
   tab = open_game()
   var seen: List<Text> = ["{guess(tab)} {steps(tab)}"]

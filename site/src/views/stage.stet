@@ -2,9 +2,12 @@
 import browser
 import ../picture/ground
 import ../picture/layout
+import ../picture/motion { Motion }
 import ../picture/paint { Pen }
 import ../picture/scene
 import ../session
+
+const widest_canvas = 2400
 
 pub view Stage() {
   <canvas id="ground" aria-hidden="true"></canvas>
@@ -12,26 +15,45 @@ pub view Stage() {
 }
 
 fn animate(canvas: HTMLCanvasElement) {
-  backdrop = document.element("canvas#ground")
-  var painted_width = 0
+  var motion = Motion(session.game), attempt = session.attempt
+  var last_frame = await Window.next_frame()
+  var has_ground = false
   loop {
     now = await Window.next_frame()
-    shown_width = max(1.0, F64(canvas.client_width))
-    pixels = (shown_width * window.device_pixel_ratio).to_int_clamped(1, 2400)
-    if pixels != painted_width {
-      painted_width = pixels
-      resize(canvas, pixels)
-      resize(backdrop, pixels)
-      ground.draw(pen_of(backdrop) else return, session.game.beach)
+    if attempt != session.attempt {
+      attempt = session.attempt
+      motion = Motion(session.game)
+      has_ground = false
     }
 
-    scene.draw(
-      pen_of(canvas) else return,
-      session.game,
-      now / 1000.0,
-      layout.text_size(shown_width),
-    )
+    // A hidden tab gets no frames, so a long gap counts as a short one.
+    seconds = min(now - last_frame, 100.0) / 1000.0
+    last_frame = now
+    if Window.matches_media("(prefers-reduced-motion: reduce)") {
+      motion.advance(session.game, 60.0)
+    } else {
+      motion.advance(session.game, seconds)
+      motion.time += seconds
+    }
+
+    shown_width = max(1.0, F64(canvas.client_width))
+    pixels = (shown_width * window.device_pixel_ratio).to_int_clamped(1, widest_canvas)
+    if not has_ground or pixels != canvas.width {
+      resize(canvas, pixels)
+      paint_ground(pixels)
+      has_ground = true
+    }
+
+    if pen_of(canvas) is some(pen) {
+      scene.draw(pen, session.game, motion, layout.text_size(shown_width))
+    }
   }
+}
+
+fn paint_ground(pixels: Int) {
+  canvas = document.element("canvas#ground")
+  resize(canvas, pixels)
+  if pen_of(canvas) is some(pen) { ground.draw(pen, session.game.beach) }
 }
 
 fn resize(canvas: HTMLCanvasElement, pixels: Int) {

@@ -1,0 +1,60 @@
+// The game moves at once, and the picture catches up. This holds how far it has got.
+import ../rules/game { Game }
+import ./layout { Point, center_of }
+
+pub data Motion {
+  // Seconds on the clock that drives the waves and the wagging.
+  time: F64 = 0.0,
+  // How many steps of his trail the fox has been shown to take.
+  steps_shown: F64 = 0.0,
+  // This is 1 when he faces right and -1 when he faces left, and between them as he turns.
+  facing: F64,
+  // The scratches that show on each stone.
+  scratches: List<F64>,
+}
+
+pub fn Motion.new(game: Game) -> Motion {
+  Motion {
+    facing: side(game.fox.column, game.beach.nest.column),
+    scratches: game.record.map(_ => 0.0),
+  }
+}
+
+fn side(from: Int, to: Int) -> F64 {
+  if to < from { -1.0 } else { 1.0 }
+}
+
+fn approach(value: F64, goal: F64, most: F64) -> F64 { value + (goal - value).clamp(-most, most) }
+
+// Where the fox stood after this many steps.
+pub fn place_after(game: Game, steps: Int) -> Point {
+  center_of(if steps == 0 { game.beach.fox_start } else { game.trail[steps - 1].to })
+}
+
+pub fn Motion.whole_steps(self) -> Int { @steps_shown.floor().to_int_clamped() }
+
+pub fn Motion.is_fox_running(self, game: Game) -> Bool { @whole_steps() < game.trail.size }
+
+pub fn Motion.fox_place(self, game: Game) -> Point {
+  last = place_after(game, @whole_steps())
+  if not @is_fox_running(game) { return last }
+  last.part_way_to(place_after(game, @whole_steps() + 1), @steps_shown - @steps_shown.floor())
+}
+
+pub fn Motion.advance(edit self, game: Game, seconds: F64) {
+  // The further he falls behind a quick typist, the faster he runs.
+  steps = F64(game.trail.size)
+  pace = 4.5 + 3.0 * (steps - @steps_shown)
+  @steps_shown = min(steps, @steps_shown + pace * seconds)
+
+  if @is_fox_running(game) {
+    heading = place_after(game, @whole_steps() + 1).x - place_after(game, @whole_steps()).x
+    if heading != 0.0 { @facing = approach(@facing, heading.sign(), 16.0 * seconds) }
+  } else {
+    @facing = approach(@facing, if @facing < 0.0 { -1.0 } else { 1.0 }, 16.0 * seconds)
+  }
+
+  for i, memory in game.record {
+    @scratches[i] = approach(@scratches[i], F64(memory.tricks), 2.5 * seconds)
+  }
+}

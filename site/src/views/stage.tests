@@ -1,0 +1,89 @@
+// These read the canvas back. Each place is worked out by hand: a cell's center is at
+// (80 + 30 × column, 92 + 48 × row), and on the first beach the fox starts at (380, 380).
+import test_tabs { BrowserTab, TestColor, css, wait }
+import ../helpers { open_game, spell, type_letters }
+
+with test_tabs
+
+fn color_at(tab: BrowserTab, canvas: Str, x: F64, y: F64) -> TestColor {
+  scale = tab.bounding_box(css(canvas)).width / 1000.0
+  tab.color_at(css(canvas), x * scale, y * scale)
+}
+
+// Whether the scene has this color anywhere along a short level line.
+fn shows(tab: BrowserTab, color: TestColor, x: F64, y: F64, length: Int = 1) -> Bool {
+  for offset in 0..length {
+    found = color_at(tab, "#scene", x + F64(offset), y)
+    if found.a > 200
+        and (found.r - color.r).abs() + (found.g - color.g).abs() + (found.b - color.b).abs() < 40 {
+      return true
+    }
+  }
+
+  false
+}
+
+const orange = TestColor { r: 226, g: 112, b: 42 }
+const teal = TestColor { r: 11, g: 122, b: 117 }
+const red = TestColor { r: 194, g: 55, b: 43 }
+
+fn is_fox_at(tab: BrowserTab, x: F64, y: F64) -> Bool { shows(tab, orange, x, y - 27.0) }
+
+test "the dunes are green up to their last cell, and the sand beyond it is yellow" {
+  tab = open_game()
+  wait(300ms)
+  dune = color_at(tab, "#ground", 650.0, 236.0)
+  sand = color_at(tab, "#ground", 590.0, 236.0)
+  expect dune.g > dune.r and sand.r > sand.g > sand.b
+}
+
+test "the fox is drawn where the letters have led him, and goes back for a new game" {
+  tab = open_game()
+  wait(300ms)
+  expect is_fox_at(tab, 380.0, 380.0)
+  type_letters(tab, "CARP")
+  wait(2s)
+  expect is_fox_at(tab, 620.0, 380.0) and not is_fox_at(tab, 380.0, 380.0)
+  tab.click("Start over")
+  wait(300ms)
+  expect is_fox_at(tab, 380.0, 380.0) and not is_fox_at(tab, 620.0, 380.0)
+}
+
+test "his bubble is red for the eggs, and teal for a stone" {
+  tab = open_game()
+  wait(300ms)
+  expect shows(tab, red, 310.0, 284.0, length: 20)
+    and not shows(tab, teal, 310.0, 284.0, length: 20)
+  type_letters(tab, "C")
+  wait(1s)
+  expect shows(tab, teal, 395.0, 284.0, length: 20)
+}
+
+// The letters of CARP are centered at x = 840, 853, 867 and 880, and y = 302.
+test "a stone lights up the letters that he has matched" {
+  tab = open_game()
+  type_letters(tab, "CA")
+  wait(300ms)
+  expect [840.0, 853.0, 867.0, 880.0].map(x => shows(tab, teal, x, 312.0))
+    == [true, true, false, false]
+}
+
+test "each trick scratches one more letter of the stone that fooled him" {
+  tab = open_game()
+  for expected in [[true, false, false], [true, true, false]] {
+    spell(tab, "CARPET")
+    wait(1s)
+    expect [839.0, 852.0, 866.0].map(x => shows(tab, red, x, 302.0, length: 3)) == expected
+  }
+
+  // The P of PUFF has no scratch.
+  expect not shows(tab, red, 719.0, 110.0, length: 3)
+}
+
+test "with reduced motion he's there at once" {
+  tab = open_game()
+  tab.set_reduced_motion(true)
+  type_letters(tab, "CARP")
+  wait(200ms)
+  expect is_fox_at(tab, 620.0, 380.0)
+}
