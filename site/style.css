@@ -15,7 +15,7 @@
   --font-letters: ui-monospace, Menlo, Consolas, "DejaVu Sans Mono", monospace;
 }
 
-body, .game { background: var(--paper); color: var(--ink) }
+:root, body, .game { background: var(--paper); color: var(--ink) }
 
 /* The beach is as large as it can be while the whole game still fits in the window. */
 .game {
@@ -27,6 +27,7 @@ body, .game { background: var(--paper); color: var(--ink) }
   justify-content: center;
   gap: 10px 18px;
   padding: 12px 18px;
+  min-height: 100dvh;
   outline: none;
 }
 

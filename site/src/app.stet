@@ -4,6 +4,7 @@ import ./session
 import ./views/mind { Mind, Turns }
 import ./views/spelling { Spelling }
 import ./views/stage { Stage }
+import ./views/words { Words }
 
 view Page() {
   // A click leaves the focus where it is. Otherwise the Enter that's meant to finish a word would
@@ -24,6 +25,7 @@ view Page() {
     <div class="side">
       <Mind/>
       <p class="tip">{session.level.tip}</p>
+      <Words/>
       <div class="actions">
         <button on.click={session.start_over()}><Icon name={icons.rotate_ccw}/>"Start over"</button>
       </div>

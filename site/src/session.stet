@@ -8,6 +8,20 @@ pub var game = Game(levels[0].beach)
 // This counts the games that have been started, so that the picture can tell a new one.
 pub var attempt = 0
 
+var pointed_word: Text? = none
+
+// The word whose route is shown: the one that's pointed at, or else the only one that the letters
+// so far could still become.
+pub live rehearsed_word: Text? = rehearsable(@game, @pointed_word)
+
+fn rehearsable(game: Game, pointed: Text?) -> Text? {
+  candidates = game.beach.words.filter(word => word.starts_with(game.typed))
+  if pointed is some(word) and candidates.has(word) { return word }
+  if candidates.size == 1 { candidates[0] } else { none }
+}
+
+pub fn point_at(word: Str?) { @pointed_word = word }
+
 pub live is_erasing_refused = refuse_to_erase.running
 
 pub fn type_letter(letter: Letter) {
@@ -30,4 +44,5 @@ pub action refuse_to_erase() {
 pub fn start_over() {
   @game = Game(@level.beach)
   @attempt += 1
+  @pointed_word = none
 }

@@ -6,12 +6,13 @@ import ./layout { center_of }
 import ./motion { Motion }
 import ./nest
 import ./paint { Pen, at }
+import ./rehearsal
 import ./sea
 import ./stones
 import ./thought
 import ./tracks
 
-pub fn draw(pen: Pen, game: Game, motion: Motion, text_size: F64) {
+pub fn draw(pen: Pen, game: Game, motion: Motion, rehearsed: Str?, text_size: F64) {
   fox = motion.fox_place(game)
   pen.clear_rect(0, 0, layout.width, layout.height)
   sea.draw(pen, motion.time)
@@ -22,6 +23,7 @@ pub fn draw(pen: Pen, game: Game, motion: Motion, text_size: F64) {
 
   stride = motion.steps_shown - motion.steps_shown.floor()
   at(pen, fox, () => fox_figure.draw(pen, motion.time, stride, motion.facing, game.guess() is none))
+  if rehearsed is some(word) { rehearsal.draw(pen, game, word, text_size) }
   thought.draw(pen, game, fox, motion.facing, text_size)
 }
 

@@ -45,7 +45,7 @@ fn animate(canvas: HTMLCanvasElement) {
     }
 
     if pen_of(canvas) is some(pen) {
-      scene.draw(pen, session.game, motion, layout.text_size(shown_width))
+      scene.draw(pen, session.game, motion, session.rehearsed_word, layout.text_size(shown_width))
     }
   }
 }

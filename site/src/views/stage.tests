@@ -87,3 +87,12 @@ test "with reduced motion he's there at once" {
   wait(200ms)
   expect is_fox_at(tab, 620.0, 380.0)
 }
+
+test "a rehearsal of WHISKER hops five cells out and two back, and leaves the fox where he is" {
+  tab = open_game()
+  tab.hover("Rehearse WHISKER")
+  wait(300ms)
+  expect shows(tab, teal, 440.0, 380.0) and shows(tab, teal, 680.0, 377.0)
+  expect shows(tab, red, 620.0, 380.0) and shows(tab, red, 560.0, 380.0)
+  expect not shows(tab, teal, 740.0, 380.0) and is_fox_at(tab, 380.0, 380.0)
+}

@@ -1,0 +1,46 @@
+// Shows what a word would do before it's typed: a hop for each letter, and a ghost where he'd stop.
+import browser
+import ../rules/game { Game }
+import ./fox_figure
+import ./layout { Point, center_of }
+import ./motion { place_after }
+import ./paint { Pen, at, cream, danger, line, lure, oval, set_font }
+
+pub fn draw(pen: Pen, game: Game, word: Str, text_size: F64) {
+  future = game.completing(word) else return
+  steps = future.trail[game.trail.size..]
+  if steps.is_empty() { return }
+
+  draw_ghost(pen, future)
+  for i, step in steps {
+    position = game.typed.size + i
+    color = if step.reason == :lured { lure } else { danger }
+    from = place_after(future, game.trail.size + i)
+    draw_hop(pen, from, center_of(step.to), word[position..position + 1], color, text_size * 0.74)
+  }
+}
+
+fn draw_ghost(pen: Pen, future: Game) {
+  color = if future.outcome == :lost { danger } else { lure }
+  facing = if future.beach.nest.column < future.fox.column { -1.0 } else { 1.0 }
+  at(pen, center_of(future.fox), () => {
+    line(pen, color, 4.0, "M-30 2 a30 14 0 1 0 60 0 a30 14 0 1 0 -60 0")
+    pen.global_alpha = 0.35
+    fox_figure.draw(pen, 0.0, 0.0, facing, false)
+  })
+}
+
+// Each hop bulges to its left, so the way back doesn't cover the way out.
+fn draw_hop(pen: Pen, from: Point, to: Point, letter: Str, color: Str, size: F64) {
+  if from == to { return }
+  middle = from.part_way_to(to, 0.5)
+  bend = middle.moved((to.y - from.y) * 0.55, (from.x - to.x) * 0.55)
+  line(pen, color, 3.0, "M{from.x} {from.y} Q{bend.x} {bend.y} {to.x} {to.y}")
+  oval(pen, color, to.x, to.y, 4.5, 4.5)
+
+  top = middle.part_way_to(bend, 0.5)
+  oval(pen, color, top.x, top.y, size * 0.72, size * 0.72)
+  set_font(pen, size)
+  pen.fill_style = cream
+  pen.fill_text(letter, top.x, top.y + size * 0.06)
+}
