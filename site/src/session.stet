@@ -10,14 +10,13 @@ pub var attempt = 0
 
 var pointed_word: Text? = none
 
-// The word whose route is shown: the one that's pointed at, or else the only one that the letters
-// so far could still become.
+// The word that's pointed at is rehearsed for as long as the player still has a choice of words.
 pub live rehearsed_word: Text? = rehearsable(@game, @pointed_word)
 
 fn rehearsable(game: Game, pointed: Text?) -> Text? {
-  candidates = game.beach.words.filter(word => word.starts_with(game.typed))
-  if pointed is some(word) and candidates.has(word) { return word }
-  if candidates.size == 1 { candidates[0] } else { none }
+  word = try pointed
+  choices = game.beach.words.filter(choice => choice.starts_with(game.typed))
+  if choices.size > 1 and choices.has(word) { word } else { none }
 }
 
 pub fn point_at(word: Str?) { @pointed_word = word }

@@ -1,6 +1,7 @@
 // The game moves at once, and the picture catches up. This holds how far it has got.
 import ../rules/game { Game }
 import ./layout { Point, center_of }
+import ./plover { Plover }
 
 pub data Motion {
   // Seconds on the clock that drives the waves and the wagging.
@@ -11,12 +12,14 @@ pub data Motion {
   facing: F64,
   // The scratches that show on each stone.
   scratches: List<F64>,
+  plover: Plover,
 }
 
 pub fn Motion.new(game: Game) -> Motion {
   Motion {
     facing: side(game.fox.column, game.beach.nest.column),
     scratches: game.record.map(_ => 0.0),
+    plover: Plover(game),
   }
 }
 
@@ -54,6 +57,7 @@ pub fn Motion.advance(edit self, game: Game, seconds: F64) {
     @facing = approach(@facing, if @facing < 0.0 { -1.0 } else { 1.0 }, 16.0 * seconds)
   }
 
+  @plover.advance(game, @fox_place(game), seconds)
   for i, memory in game.record {
     @scratches[i] = approach(@scratches[i], F64(memory.tricks), 2.5 * seconds)
   }

@@ -1,6 +1,7 @@
 // Shows what a word would do before it's typed: a hop for each letter, and a ghost where he'd stop.
 import browser
 import ../rules/game { Game }
+import ../rules/grid
 import ./fox_figure
 import ./layout { Point, center_of }
 import ./motion { place_after }
@@ -11,7 +12,7 @@ pub fn draw(pen: Pen, game: Game, word: Str, text_size: F64) {
   steps = future.trail[game.trail.size..]
   if steps.is_empty() { return }
 
-  draw_ghost(pen, future)
+  draw_ghost(pen, game, future)
   for i, step in steps {
     position = game.typed.size + i
     color = if step.reason == :lured { lure } else { danger }
@@ -20,13 +21,17 @@ pub fn draw(pen: Pen, game: Game, word: Str, text_size: F64) {
   }
 }
 
-fn draw_ghost(pen: Pen, future: Game) {
+fn draw_ghost(pen: Pen, game: Game, future: Game) {
   color = if future.outcome == :lost { danger } else { lure }
   facing = if future.beach.nest.column < future.fox.column { -1.0 } else { 1.0 }
   at(pen, center_of(future.fox), () => {
     line(pen, color, 4.0, "M-30 2 a30 14 0 1 0 60 0 a30 14 0 1 0 -60 0")
-    pen.global_alpha = 0.35
-    fox_figure.draw(pen, 0.0, 0.0, facing, false)
+
+    // Any nearer, and it would look as if he had two heads.
+    if grid.distance(game.fox, future.fox) >= 2 {
+      pen.global_alpha = 0.35
+      fox_figure.draw(pen, 0.0, 0.0, facing, false)
+    }
   })
 }
 

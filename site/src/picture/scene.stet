@@ -6,6 +6,7 @@ import ./layout { center_of }
 import ./motion { Motion }
 import ./nest
 import ./paint { Pen, at }
+import ./plover_figure
 import ./rehearsal
 import ./sea
 import ./stones
@@ -19,6 +20,8 @@ pub fn draw(pen: Pen, game: Game, motion: Motion, rehearsed: Str?, text_size: F6
   tracks.draw_paw_prints(pen, game, motion)
   tracks.draw_gaze(pen, game, fox, motion.time)
   at(pen, center_of(game.beach.nest), () => nest.draw(pen, 3))
+  plover = motion.plover
+  at(pen, plover.place, () => plover_figure.draw(pen, plover.pose, motion.time, plover.facing))
   draw_stones(pen, game, motion, text_size)
 
   stride = motion.steps_shown - motion.steps_shown.floor()

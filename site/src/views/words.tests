@@ -30,5 +30,5 @@ test "typing rules words out, even one that's pointed at" {
   tab.hover("Rehearse WHISKER")
   type_letters(tab, "C")
   expect tab.texts(css(".ruled-out .letters")) == ["PUFFIN", "WHISKER"]
-  expect rehearsed(tab) == ["CARPET"]
+  expect rehearsed(tab) == []
 }
