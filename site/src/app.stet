@@ -1,6 +1,7 @@
 import icons { Icon }
 import ./rules/game { Letter }
 import ./session
+import ./views/ending { Ending }
 import ./views/mind { Mind, Turns }
 import ./views/spelling { Spelling }
 import ./views/stage { Stage }
@@ -25,7 +26,7 @@ view Page() {
     <div class="side">
       <Mind/>
       <p class="tip">{session.level.tip}</p>
-      <Words/>
+      if session.is_ending_shown { <Ending/> } else { <Words/> }
       <div class="actions">
         <button on.click={session.start_over()}><Icon name={icons.rotate_ccw}/>"Start over"</button>
       </div>
@@ -36,6 +37,7 @@ view Page() {
 fn press(event: KeyEvent) {
   if event.ctrl or event.meta or event.alt { return }
   if letter_of(event.key) is some(letter) {
+    if session.game.outcome != :playing { return }
     Window.focus("game")
 
     // A letter can't be taken back, so a key that's held a little too long counts once.

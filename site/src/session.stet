@@ -1,12 +1,28 @@
 // The game that's being played, and all that the player can do to it.
 import ./rules/game { Game, Letter }
 import ./rules/levels { levels }
+import ./rules/score
 
 pub var level = levels[0]
 pub var game = Game(levels[0].beach)
 
 // This counts the games that have been started, so that the picture can tell a new one.
 pub var attempt = 0
+
+pub live feats = score.feats(@game, @level.par)
+
+pub var is_ending_shown = false
+
+// The pause lets the fox finish running, and keeps the last keys of a word away from the ending's
+// buttons.
+task show_ending {
+  restart on @game.outcome, @attempt
+
+  @is_ending_shown = false
+  if @game.outcome == :playing { return }
+  await sleep(1200ms)
+  @is_ending_shown = true
+}
 
 var pointed_word: Text? = none
 
@@ -43,5 +59,6 @@ pub action refuse_to_erase() {
 pub fn start_over() {
   @game = Game(@level.beach)
   @attempt += 1
+  Window.focus("game")
   @pointed_word = none
 }

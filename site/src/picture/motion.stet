@@ -13,6 +13,8 @@ pub data Motion {
   // The scratches that show on each stone.
   scratches: List<F64>,
   plover: Plover,
+  // Seconds since he took the last step of a game that's won.
+  since_ending: F64 = 0.0,
 }
 
 pub fn Motion.new(game: Game) -> Motion {
@@ -53,6 +55,9 @@ pub fn Motion.advance(edit self, game: Game, seconds: F64) {
   if @is_fox_running(game) {
     heading = place_after(game, @whole_steps() + 1).x - place_after(game, @whole_steps()).x
     if heading != 0.0 { @facing = approach(@facing, heading.sign(), 16.0 * seconds) }
+  } else if game.outcome == :won {
+    @since_ending += seconds
+    @facing = approach(@facing, side(game.beach.nest.column, game.fox.column), 16.0 * seconds)
   } else {
     @facing = approach(@facing, if @facing < 0.0 { -1.0 } else { 1.0 }, 16.0 * seconds)
   }
@@ -61,4 +66,12 @@ pub fn Motion.advance(edit self, game: Game, seconds: F64) {
   for i, memory in game.record {
     @scratches[i] = approach(@scratches[i], F64(memory.tricks), 2.5 * seconds)
   }
+}
+
+// After a win he stands puzzled for a moment, and then trots off. This is how far, in steps.
+pub fn Motion.retreat(self) -> F64 { ((@since_ending - 0.9) * 2.5).clamp(0.0, 3.0) }
+
+// How many of the chicks are out. They hatch one at a time.
+pub fn Motion.hatched(self, chicks: Int) -> Int {
+  (@since_ending / 0.4).floor().to_int_clamped(0, chicks)
 }

@@ -1,4 +1,4 @@
-// The plover, facing right, with her feet at the origin.
+// The plover and her chicks, facing right, with their feet at the origin.
 import browser
 import ./layout { Point }
 import ./paint { Pen, at, ink, line, oval, shadow, shape }
@@ -62,4 +62,14 @@ fn draw_wing(pen: Pen, lift: F64) {
     )
     line(pen, "white", 1.6, "M-6 2 Q-16 0 -26 -2")
   })
+}
+
+pub fn draw_chick(pen: Pen) {
+  line(pen, legs, 1.4, "M-2 -6 V0 M2 -6 V0")
+  oval(pen, "#fffaf0", 0.0, -11.0, 8.5, 7.0)
+  oval(pen, "#c7a574", -1.5, -13.5, 7.0, 4.6)
+  oval(pen, "#fffaf0", 5.0, -20.0, 5.6, 5.4)
+  oval(pen, "#c7a574", 4.0, -23.0, 4.6, 2.8)
+  oval(pen, ink, 7.0, -20.0, 1.1, 1.1)
+  shape(pen, ink, "M10 -20.5 L14.5 -19 L10 -18 Z")
 }

@@ -13,21 +13,33 @@ import ./stones
 import ./thought
 import ./tracks
 
-pub fn draw(pen: Pen, game: Game, motion: Motion, rehearsed: Str?, text_size: F64) {
-  fox = motion.fox_place(game)
+pub fn draw(pen: Pen, game: Game, motion: Motion, rehearsed: Str?, chicks: Int, text_size: F64) {
   pen.clear_rect(0, 0, layout.width, layout.height)
   sea.draw(pen, motion.time)
   tracks.draw_paw_prints(pen, game, motion)
-  tracks.draw_gaze(pen, game, fox, motion.time)
-  at(pen, center_of(game.beach.nest), () => nest.draw(pen, 3))
+  if game.outcome == :playing {
+    tracks.draw_gaze(pen, game, motion.fox_place(game), motion.time)
+  }
+
+  at(pen, center_of(game.beach.nest), () => nest.draw(pen, motion.hatched(chicks), motion.time))
+
+  // She goes behind the stones, so that she never hides a word.
   plover = motion.plover
   at(pen, plover.place, () => plover_figure.draw(pen, plover.pose, motion.time, plover.facing))
   draw_stones(pen, game, motion, text_size)
-
-  stride = motion.steps_shown - motion.steps_shown.floor()
-  at(pen, fox, () => fox_figure.draw(pen, motion.time, stride, motion.facing, game.guess() is none))
+  draw_fox(pen, game, motion, text_size)
   if rehearsed is some(word) { rehearsal.draw(pen, game, word, text_size) }
-  thought.draw(pen, game, fox, motion.facing, text_size)
+}
+
+fn draw_fox(pen: Pen, game: Game, motion: Motion, text_size: F64) {
+  retreat = motion.retreat()
+  place = motion.fox_place(game).moved(motion.facing * retreat * 45.0, 0.0)
+  stride = (motion.steps_shown + retreat).floor_mod(1.0)
+  is_stalking = game.guess() is none and game.outcome != :won
+  pen.global_alpha = min(1.0, 3.0 - retreat)
+  at(pen, place, () => fox_figure.draw(pen, motion.time, stride, motion.facing, is_stalking))
+  thought.draw(pen, game, place, motion.facing, text_size)
+  pen.global_alpha = 1.0
 }
 
 fn draw_stones(pen: Pen, game: Game, motion: Motion, text_size: F64) {

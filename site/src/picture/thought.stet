@@ -35,6 +35,7 @@ pub fn draw(pen: Pen, game: Game, fox: Point, facing: F64, text_size: F64) {
 }
 
 fn describe(game: Game) -> (Text, Text) {
+  if game.outcome == :won { return ("???", lure) }
   if game.guess() is some(stone) { return ("{game.record[stone].word}?", lure) }
   (if game.typed.is_empty() { "eggs..." } else { "eggs!" }, danger)
 }

@@ -5,10 +5,16 @@ import ../session
 pub view Mind() {
   game = session.game
 
-  <section class="mind" role="status" class.lured={game.guess() is not none}>
+  <section
+    class="mind"
+    role="status"
+    class.lured={game.guess() is not none or game.outcome == :won}
+  >
     <p class="guess">
       <small>"The fox's guess "</small>
-      if game.guess() is some(stone) {
+      if game.outcome == :won {
+        <strong>"He gives up"</strong>
+      } else if game.guess() is some(stone) {
         <strong>{game.record[stone].word}</strong>
       } else {
         <strong>"Your eggs"</strong>

@@ -17,7 +17,8 @@ pub view Spelling() {
 }
 
 fn prompt(game: Game, is_erasing_refused: Bool) -> Str {
-  if game.outcome != :playing { return "" }
+  if game.outcome == :won { return "He's lost in the dunes. Your eggs are safe!" }
+  if game.outcome == :lost { return "He's at the nest." }
   if is_erasing_refused { return "Letters can't be taken back." }
   if game.typed.is_empty() { return "Type one of your words." }
   match game.verdict() {

@@ -15,39 +15,48 @@ pub view Stage() {
 }
 
 fn animate(canvas: HTMLCanvasElement) {
-  var motion = Motion(session.game), attempt = session.attempt
-  var last_frame = await Window.next_frame()
-  var has_ground = false
+  loop { await show_attempt(canvas) }
+}
+
+// Draws each frame of the present game, and returns when another has begun.
+fn show_attempt(canvas: HTMLCanvasElement) {
+  attempt = copy session.attempt
+  var motion = Motion(session.game)
+  var last_frame: F64? = none
   loop {
     now = await Window.next_frame()
-    if attempt != session.attempt {
-      attempt = session.attempt
-      motion = Motion(session.game)
-      has_ground = false
-    }
+    if session.attempt != attempt { return }
+    if fit_to_screen(canvas) or last_frame is none { paint_ground(canvas.width) }
 
     // A hidden tab gets no frames, so a long gap counts as a short one.
-    seconds = min(now - last_frame, 100.0) / 1000.0
+    advance(edit motion, min(now - (last_frame else now), 100.0) / 1000.0)
     last_frame = now
-    if Window.matches_media("(prefers-reduced-motion: reduce)") {
-      motion.advance(session.game, 60.0)
-    } else {
-      motion.advance(session.game, seconds)
-      motion.time += seconds
-    }
-
-    shown_width = max(1.0, F64(canvas.client_width))
-    pixels = (shown_width * window.device_pixel_ratio).to_int_clamped(1, widest_canvas)
-    if not has_ground or pixels != canvas.width {
-      resize(canvas, pixels)
-      paint_ground(pixels)
-      has_ground = true
-    }
-
-    if pen_of(canvas) is some(pen) {
-      scene.draw(pen, session.game, motion, session.rehearsed_word, layout.text_size(shown_width))
-    }
+    paint_scene(canvas, motion)
   }
+}
+
+fn advance(edit motion: Motion, seconds: F64) {
+  if Window.matches_media("(prefers-reduced-motion: reduce)") {
+    // The waves stay still, and everything else jumps to where it's going.
+    motion.advance(session.game, 60.0)
+  } else {
+    motion.advance(session.game, seconds)
+    motion.time += seconds
+  }
+}
+
+// Gives the canvas a pixel for each of the screen's, and returns whether that changed it.
+fn fit_to_screen(canvas: HTMLCanvasElement) -> Bool {
+  pixels = (F64(canvas.client_width) * window.device_pixel_ratio).to_int_clamped(1, widest_canvas)
+  if pixels == canvas.width and canvas.height == height_for(pixels) { return false }
+  resize(canvas, pixels)
+  true
+}
+
+fn paint_scene(canvas: HTMLCanvasElement, motion: Motion) {
+  pen = pen_of(canvas) else return
+  text_size = layout.text_size(F64(canvas.client_width))
+  scene.draw(pen, session.game, motion, session.rehearsed_word, session.feats.chicks(), text_size)
 }
 
 fn paint_ground(pixels: Int) {
@@ -58,7 +67,11 @@ fn paint_ground(pixels: Int) {
 
 fn resize(canvas: HTMLCanvasElement, pixels: Int) {
   canvas.width = pixels
-  canvas.height = (F64(pixels) * layout.height / layout.width).to_int_clamped(1, pixels)
+  canvas.height = height_for(pixels)
+}
+
+fn height_for(width: Int) -> Int {
+  (F64(width) * layout.height / layout.width).ceil().to_int_clamped()
 }
 
 // A pen that draws in the picture's units.

@@ -15,7 +15,7 @@ fn shows(tab: BrowserTab, color: TestColor, x: F64, y: F64, length: Int = 1) -> 
   for offset in 0..length {
     found = color_at(tab, "#scene", x + F64(offset), y)
     if found.a > 200
-        and (found.r - color.r).abs() + (found.g - color.g).abs() + (found.b - color.b).abs() < 40 {
+        and (found.r - color.r).abs() + (found.g - color.g).abs() + (found.b - color.b).abs() < 12 {
       return true
     }
   }
@@ -95,4 +95,17 @@ test "a rehearsal of WHISKER hops five cells out and two back, and leaves the fo
   expect shows(tab, teal, 440.0, 380.0) and shows(tab, teal, 680.0, 377.0)
   expect shows(tab, red, 620.0, 380.0) and shows(tab, red, 560.0, 380.0)
   expect not shows(tab, teal, 740.0, 380.0) and is_fox_at(tab, 380.0, 380.0)
+}
+
+// The nest's center is at (260, 476), and its eggs are the only pale blue things near it.
+test "an egg hatches for each chick that's earned" {
+  tab = open_game()
+  shell = TestColor { r: 223, g: 240, b: 232 }
+  eggs = [(256.0, 465.0), (243.0, 478.0), (271.0, 478.0)]
+  wait(300ms)
+  expect eggs.map(((x, y)) => shows(tab, shell, x, y, length: 6)) == [true, true, true]
+  spell(tab, "CARPET CARPET PUFFIN WHISKER")
+  wait(5s)
+  expect tab.is_visible("2 chicks hatched!")
+  expect eggs.map(((x, y)) => shows(tab, shell, x, y, length: 6)) == [false, false, true]
 }

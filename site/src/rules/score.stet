@@ -1,0 +1,28 @@
+// A win hatches one, two or three chicks.
+import ./game { Game }
+
+pub type Chicks = Int where 0 <= it <= 3
+
+pub data Feats { is_saved: Bool, is_flawless: Bool, is_within_par: Bool }
+
+pub fn feats(game: Game, par: Int) -> Feats {
+  is_saved = game.outcome == :won
+  Feats {
+    is_saved,
+    is_flawless: is_saved and game.stumbles() == 0,
+    is_within_par: is_saved and game.turns.size <= par,
+  }
+}
+
+pub fn Feats.chicks(self) -> Chicks {
+  [@is_saved, @is_flawless, @is_within_par].count(is_done => is_done)
+}
+
+pub proof fn chicks_are_earned(game: Game, par: Int) {
+  spec chicks = feats(game, par).chicks()
+  claim (chicks > 0) == (game.outcome == :won)
+  claim (chicks == 3)
+    == (game.outcome == :won
+      and game.turns.size <= par
+      and (every turn in game.turns { turn.verdict == :listed }))
+}

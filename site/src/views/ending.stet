@@ -1,0 +1,39 @@
+// How the game ended, and what to do next.
+import icons { Icon }
+import ../session
+
+pub view Ending() {
+  feats = session.feats
+
+  <section class="ending">
+    if feats.is_saved {
+      <h2>"{feats.chicks().with_noun("chick", "chicks")} hatched!"</h2>
+      <ul>
+        <Feat is_done={feats.is_saved}>"Lead the fox into the dunes"</Feat>
+        <Feat is_done={feats.is_flawless}>"Give him no free moves"</Feat>
+        <Feat is_done={feats.is_within_par}>"Do it in {session.level.par} words"</Feat>
+      </ul>
+      <button class="primary" autofocus on.click={session.start_over()}>"Play again"</button>
+    } else {
+      <h2>"He found the nest"</h2>
+      <p>
+        if session.game.trail.last()?.reason == :free_move {
+          "That word wasn't one of yours, and his free move took him all the way."
+        } else {
+          "Rehearse a word before you type it, to see how near the eggs it takes him."
+        }
+      </p>
+      <button class="primary" autofocus on.click={session.start_over()}>"Try again"</button>
+    }
+  </section>
+}
+
+view Feat(is_done: Bool, children: view()) {
+  <li class.done={is_done}>
+    <Icon name={if is_done { icons.bird } else { icons.egg }}/>
+    <span class="sr-only">
+      if is_done { "Done: " } else { "Missed: " }
+    </span>
+    children()
+  </li>
+}

@@ -1,0 +1,51 @@
+import test_tabs { BrowserTab, css, wait }
+import ../helpers { guess, open_game, spell, steps, turns, type_letters, typed }
+
+with test_tabs
+
+fn feats_done(tab: BrowserTab) -> List<Text> { tab.texts(css(".ending .done")) }
+
+test "a clean win in par hatches all three chicks" {
+  tab = open_game()
+  spell(tab, "CARPET PUFFIN WHISKER")
+  expect tab.is_visible("He's lost in the dunes. Your eggs are safe!")
+    and guess(tab) == "He gives up"
+  wait(2s)
+  expect tab.is_visible("3 chicks hatched!") and feats_done(tab).size == 3
+}
+
+test "a stumble costs one chick, and the extra words cost another" {
+  tab = open_game()
+  spell(tab, "WHISKER Z CARPET PUFFIN WHISKER WHISKER")
+  wait(2s)
+  expect tab.is_visible("1 chick hatched!")
+  expect feats_done(tab) == ["Done: Lead the fox into the dunes"]
+}
+
+test "the rest of a fatal word doesn't start a new game, but a later Enter does" {
+  tab = open_game()
+  spell(tab, "ZEBRA")
+  expect typed(tab) == "ZEB" and steps(tab) == "0"
+  wait(2s)
+  expect tab.is_visible("He found the nest")
+  type_letters(tab, "CA")
+  tab.press("enter")
+  expect typed(tab) == "" and steps(tab) == "3" and tab.is_visible("Rehearse CARPET")
+  spell(tab, "CARPET")
+  expect turns(tab) == ["CARPET"]
+}
+
+test "a loss by a free move says so" {
+  tab = open_game()
+  spell(tab, "ZE")
+  wait(2s)
+  expect tab.has_text(css(".ending"), "his free move took him all the way")
+}
+
+test "starting over during the pause leaves no ending to turn up later" {
+  tab = open_game()
+  spell(tab, "ZEBRA")
+  tab.click("Start over")
+  wait(3s)
+  expect tab.count(css(".ending")) == 0 and steps(tab) == "3"
+}
