@@ -51,3 +51,6 @@
 .tip { margin: 0 4px; color: var(--faint); font: italic 1.05rem / 1.35 var(--font-heading) }
 .actions { display: flex; gap: 8px }
 .actions button { flex: 1 }
+
+/* Buttons that would be gray take the color of the sand. */
+.game { --secondary: #f0e3c4 }

@@ -1,6 +1,7 @@
 import icons { Icon }
 import ./rules/game { Letter }
 import ./session
+import ./views/beaches { Beaches }
 import ./views/ending { Ending }
 import ./views/mind { Mind, Turns }
 import ./views/spelling { Spelling }
@@ -8,6 +9,8 @@ import ./views/stage { Stage }
 import ./views/words { Words }
 
 view Page() {
+  var is_choosing = false
+
   // A click leaves the focus where it is. Otherwise the Enter that's meant to finish a word would
   // press the last button that was clicked.
   <main
@@ -17,7 +20,18 @@ view Page() {
     on.keydown={press(event)}
     on.mousedown.prevent={}
   >
-    <header><h1>"The Broken Wing Trick"</h1></header>
+    <header>
+      <h1>"The Broken Wing Trick"</h1>
+      <button
+        class="beach"
+        aria-label="Beaches"
+        aria-description={session.level.name}
+        on.click={@is_choosing = true}
+      >
+        <Icon name={icons.map}/>
+        <span>{session.level.name}</span>
+      </button>
+    </header>
     <div class="stage">
       <Stage/>
       <Spelling/>
@@ -26,11 +40,12 @@ view Page() {
     <div class="side">
       <Mind/>
       <p class="tip">{session.level.tip}</p>
-      if session.is_ending_shown { <Ending/> } else { <Words/> }
+      if session.is_ending_shown { <Ending on.browse={@is_choosing = true}/> } else { <Words/> }
       <div class="actions">
         <button on.click={session.start_over()}><Icon name={icons.rotate_ccw}/>"Start over"</button>
       </div>
     </div>
+    if @is_choosing { <Beaches on.close={@is_choosing = false}/> }
   </main>
 }
 

@@ -27,3 +27,10 @@ pub fn guess(tab: BrowserTab) -> Text { tab.texts(css(".guess strong")).join("")
 pub fn steps(tab: BrowserTab) -> Text { tab.texts(css(".steps strong")).join("") }
 
 pub fn turns(tab: BrowserTab) -> List<Text> { tab.texts(css(".turns li")) }
+
+pub fn choose_beach(tab: BrowserTab, name: Str) {
+  tab.click("Beaches")
+  tab.click("Play {name}")
+}
+
+pub fn beach_name(tab: BrowserTab) -> Text { tab.texts(css(".beach")).join("") }

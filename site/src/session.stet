@@ -1,10 +1,15 @@
 // The game that's being played, and all that the player can do to it.
+import storage
 import ./rules/game { Game, Letter }
-import ./rules/levels { levels }
+import ./rules/levels { Level }
+import ./rules/progress { Progress }
 import ./rules/score
 
-pub var level = levels[0]
-pub var game = Game(levels[0].beach)
+live saved = storage.slot("progress", Progress {})
+pub live progress = @saved.value
+
+pub var level = @progress.opening_level()
+pub var game = Game(@level.beach)
 
 // This counts the games that have been started, so that the picture can tell a new one.
 pub var attempt = 0
@@ -47,6 +52,9 @@ pub fn type_letter(letter: Letter) {
 pub fn finish_word() {
   refuse_to_erase.stop()
   @game.finish_word()
+
+  (name, chicks) = (copy @level.name, @feats.chicks())
+  if chicks > 0 { @saved.change(it => it.record(name, chicks)) }
 }
 
 // Backspace does nothing, and the page says so for as long as this runs.
@@ -54,6 +62,11 @@ pub action refuse_to_erase() {
   restart if running
 
   await sleep(1500ms)
+}
+
+pub fn play(level: Level) {
+  @level = level
+  start_over()
 }
 
 pub fn start_over() {

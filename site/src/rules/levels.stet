@@ -203,3 +203,7 @@ pub const levels: List<Level> = [
     },
   },
 ]
+
+pub fn Level.next(self) -> Level? {
+  levels.get((try levels.find_where(level => level.name == @name)) + 1)
+}

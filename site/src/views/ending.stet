@@ -2,7 +2,7 @@
 import icons { Icon }
 import ../session
 
-pub view Ending() {
+pub view Ending(on.browse) {
   feats = session.feats
 
   <section class="ending">
@@ -13,7 +13,11 @@ pub view Ending() {
         <Feat is_done={feats.is_flawless}>"Give him no free moves"</Feat>
         <Feat is_done={feats.is_within_par}>"Do it in {session.level.par} words"</Feat>
       </ul>
-      <button class="primary" autofocus on.click={session.start_over()}>"Play again"</button>
+      if session.level.next() is some(next) {
+        <button class="primary" autofocus on.click={session.play(next)}>"Next beach"</button>
+      } else {
+        <button class="primary" autofocus on.click={on.browse()}>"Choose a beach"</button>
+      }
     } else {
       <h2>"He found the nest"</h2>
       <p>

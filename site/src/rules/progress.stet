@@ -1,0 +1,26 @@
+// The best result on each beach, which is kept between visits.
+import json { Json }
+import ./levels { Level, levels }
+import ./score { Chicks }
+
+// Beaches are known by their names.
+pub data Progress { best: Map<Text, Chicks> = Map() }
+Progress is Json
+
+pub fn Progress.chicks(self, name: Str) -> Chicks { @best.get(name) else 0 }
+
+pub fn Progress.record(edit self, name: Str, chicks: Chicks) {
+  claim @chicks(name) == max(chicks, (old self).chicks(name))
+
+  // No result is ever lost or lowered.
+  claim every other, best in old @best { @chicks(other) >= best }
+
+  if chicks > @chicks(name) { @best[name] = chicks }
+}
+
+pub fn Progress.total(self) -> Int { levels.sum(level => @chicks(level.name)) }
+
+// A visit begins at the first beach that hasn't been won.
+pub fn Progress.opening_level(self) -> Level {
+  levels.first_where(level => @chicks(level.name) == 0) else levels[0]
+}

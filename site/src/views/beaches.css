@@ -1,0 +1,38 @@
+.beaches { width: min(720px, 100vw - 24px); max-width: none; background: var(--paper) }
+
+header { display: flex; align-items: center; gap: 12px; margin-bottom: 12px }
+h2 { margin: 0; font: 700 1.6rem / 1.2 var(--font-heading) }
+.total { margin: 0 auto 0 0; color: var(--faint) }
+
+ol {
+  display: grid;
+  grid-template-columns: repeat(auto-fill, minmax(min(190px, 45%), 1fr));
+  gap: 8px;
+  margin: 0;
+  padding: 0;
+  list-style: none;
+}
+
+li { margin: 0 }
+
+.choice {
+  display: grid;
+  grid-template-columns: 1fr auto;
+  align-items: center;
+  gap: 4px;
+  width: 100%;
+  height: 100%;
+  padding: 10px 12px;
+  border: 1px solid var(--edge);
+  border-radius: 12px;
+  background: var(--panel);
+  text-align: start;
+}
+
+.choice:hover { border-color: var(--lure) }
+.choice[aria-current="true"] { border-color: var(--lure); box-shadow: 0 0 0 1px var(--lure) }
+strong { grid-column: 1 / -1; font: 700 1.05rem / 1.25 var(--font-heading) }
+small { color: var(--faint) }
+.brood { display: flex; gap: 2px; color: #b3a283 }
+.brood :global(svg) { display: block; width: 20px; height: 20px }
+.hatched { color: var(--lure) }

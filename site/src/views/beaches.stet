@@ -1,0 +1,49 @@
+// The dialog in which to choose a beach.
+import icons { Icon }
+import widgets/dialog
+import ../rules/levels { Level, levels }
+import ../session
+
+pub view Beaches(on.close) {
+  <dialog.Dialog class="beaches" aria-label="Beaches" on.close={on.close()}>
+    <header>
+      <h2>"Beaches"</h2>
+      <p class="total">"{session.progress.total()} of {3 * levels.size} chicks hatched"</p>
+      <button class="ghost icon" aria-label="Close" on.click={on.close()}>
+        <Icon name={icons.x}/>
+      </button>
+    </header>
+    <ol>
+      for i, level in levels key i {
+        <li><Choice level={level} title="{i + 1}. {level.name}" on.choose={on.close()}/></li>
+      }
+    </ol>
+  </dialog.Dialog>
+}
+
+view Choice(level: Level, title: Str, on.choose) {
+  chicks = session.progress.chicks(level.name)
+  is_current = level.name == session.level.name
+
+  <button
+    class="plain choice"
+    aria-label="Play {level.name}"
+    aria-description={chicks.with_noun("chick", "chicks")}
+    aria-current={if is_current { "true" } else { "false" }}
+    on.click={
+      // Choosing the beach that's being played mustn't throw the game away.
+      if not is_current or session.game.outcome != :playing { session.play(level) }
+      on.choose()
+    }
+  >
+    <strong>{title}</strong>
+    <small>"Par {level.par}"</small>
+    <span class="brood">
+      for egg in 0..3 {
+        <span class.hatched={egg < chicks}>
+          <Icon name={if egg < chicks { icons.bird } else { icons.egg }}/>
+        </span>
+      }
+    </span>
+  </button>
+}

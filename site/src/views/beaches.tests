@@ -1,0 +1,74 @@
+import test_tabs { BrowserTab, css, wait }
+import ../helpers {
+  beach_name, choose_beach, guess, open_game, spell, steps, turns, type_letters, typed,
+}
+
+with test_tabs
+
+fn chicks_on(tab: BrowserTab, name: Str) -> Text? {
+  tab.attribute("Play {name}", "aria-description")
+}
+
+test "Enter goes on to the next beach, where the fox remembers nothing" {
+  tab = open_game()
+  spell(tab, "CARPET PUFFIN WHISKER")
+  wait(2s)
+  tab.press("enter")
+  expect beach_name(tab) == "Once Bitten" and steps(tab) == "4" and turns(tab).is_empty()
+  type_letters(tab, "S")
+  expect guess(tab) == "SHEEP"
+}
+
+test "the best result is kept over a worse one, a loss and a reload" {
+  tab = open_game()
+  spell(tab, "CARPET CARPET PUFFIN WHISKER")
+  tab.click("Start over")
+  spell(tab, "WHISKER Z CARPET PUFFIN WHISKER WHISKER")
+  tab.click("Start over")
+  spell(tab, "ZEBRA")
+  choose_beach(tab, "Second Thoughts")
+  spell(tab, "CARPET CARTON CRATER")
+  tab.reload()
+  expect beach_name(tab) == "Once Bitten"
+  tab.click("Beaches")
+  expect chicks_on(tab, "First Flutter") == "2 chicks"
+    and chicks_on(tab, "Once Bitten") == "0 chicks"
+  expect tab.is_visible("5 of 36 chicks hatched") and tab.count(css(".hatched")) == 5
+}
+
+test "two tabs keep each other's wins" {
+  (first, second) = (open_game(), open_game())
+  choose_beach(second, "Second Thoughts")
+  spell(first, "CARPET PUFFIN WHISKER")
+  spell(second, "CARPET CARTON CRATER")
+  first.click("Beaches")
+  expect first.is_visible("6 of 36 chicks hatched")
+}
+
+test "a damaged save is like a first visit" {
+  tab = open_game()
+  tab.store(:local, "progress", `{"best": {"First Flutter": 99}}`)
+  tab.reload()
+  expect beach_name(tab) == "First Flutter"
+}
+
+test "a look at the beaches in the middle of a word loses nothing" {
+  tab = open_game()
+  type_letters(tab, "CARPET")
+  tab.click("Beaches")
+  type_letters(tab, "ZZ")
+  tab.press("escape")
+  choose_beach(tab, "First Flutter")
+  expect typed(tab) == "CARPET"
+  tab.press("enter")
+  expect turns(tab) == ["CARPET"]
+}
+
+test "the last beach leads back to the list" {
+  tab = open_game()
+  choose_beach(tab, "The Old Fox")
+  spell(tab, "CARAT GRAVEL CARTON PLATEAU PLANT GRANNY")
+  wait(2s)
+  tab.click("Choose a beach")
+  expect chicks_on(tab, "The Old Fox") == "3 chicks"
+}
