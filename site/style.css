@@ -54,3 +54,4 @@
 
 /* Buttons that would be gray take the color of the sand. */
 .game { --secondary: #f0e3c4 }
+.tip.hint { color: var(--lure); font-weight: 700 }

@@ -39,9 +39,15 @@ view Page() {
     <Turns/>
     <div class="side">
       <Mind/>
-      <p class="tip">{session.level.tip}</p>
+      <p class="tip" class.hint={session.hint is not none} aria-live="polite">
+        {session.hint?.advice() else session.level.tip}
+      </p>
       if session.is_ending_shown { <Ending on.browse={@is_choosing = true}/> } else { <Words/> }
       <div class="actions">
+        <button disabled={session.game.outcome != :playing} on.click={session.ask_for_hint()}>
+          <Icon name={icons.lightbulb}/>
+          if session.ask_for_hint.running { "Thinking…" } else { "Hint" }
+        </button>
         <button on.click={session.start_over()}><Icon name={icons.rotate_ccw}/>"Start over"</button>
       </div>
     </div>

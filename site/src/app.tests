@@ -68,3 +68,19 @@ test "Enter on a button presses the button, and doesn't end the word" {
   spell(tab, "CARPET")
   expect turns(tab) == ["CARPET"]
 }
+
+test "a hint lasts for one word, and costs the third chick until the next attempt" {
+  tab = open_game()
+  spell(tab, "CARPET PUFFIN")
+  tab.click("Hint")
+  wait(200ms)
+  expect tab.texts(css(".hint")) == ["WHISKER will finish the job."]
+  spell(tab, "WHISKER")
+  wait(2s)
+  expect tab.count(css(".hint")) == 0 and tab.is_visible("2 chicks hatched!")
+  expect tab.is_disabled("Hint")
+  tab.click("Start over")
+  spell(tab, "CARPET PUFFIN WHISKER")
+  wait(2s)
+  expect tab.is_visible("3 chicks hatched!")
+}

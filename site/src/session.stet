@@ -1,6 +1,7 @@
 // The game that's being played, and all that the player can do to it.
 import storage
 import ./rules/game { Game, Letter }
+import ./rules/hints { Hint }
 import ./rules/levels { Level }
 import ./rules/progress { Progress }
 import ./rules/score
@@ -14,7 +15,11 @@ pub var game = Game(@level.beach)
 // This counts the games that have been started, so that the picture can tell a new one.
 pub var attempt = 0
 
-pub live feats = score.feats(@game, @level.par)
+// A hint lasts until the end of the word that it's for.
+pub var hint: Hint? = none
+var was_helped = false
+
+pub live feats = score.feats(@game, @level.par, @was_helped)
 
 pub var is_ending_shown = false
 
@@ -51,6 +56,7 @@ pub fn type_letter(letter: Letter) {
 
 pub fn finish_word() {
   refuse_to_erase.stop()
+  if not @game.typed.is_empty() { @hint = none }
   @game.finish_word()
 
   (name, chicks) = (copy @level.name, @feats.chicks())
@@ -64,6 +70,16 @@ pub action refuse_to_erase() {
   await sleep(1500ms)
 }
 
+pub action ask_for_hint() {
+  skip if running
+
+  // The search can take a moment, so the button first gets a frame in which to say so.
+  await sleep(50ms)
+  if @game.outcome != :playing { return }
+  @hint = hints.hint(@game)
+  @was_helped = true
+}
+
 pub fn play(level: Level) {
   @level = level
   start_over()
@@ -72,6 +88,9 @@ pub fn play(level: Level) {
 pub fn start_over() {
   @game = Game(@level.beach)
   @attempt += 1
+  ask_for_hint.stop()
   Window.focus("game")
   @pointed_word = none
+  @hint = none
+  @was_helped = false
 }

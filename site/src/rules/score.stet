@@ -5,12 +5,12 @@ pub type Chicks = Int where 0 <= it <= 3
 
 pub data Feats { is_saved: Bool, is_flawless: Bool, is_within_par: Bool }
 
-pub fn feats(game: Game, par: Int) -> Feats {
+pub fn feats(game: Game, par: Int, was_helped: Bool) -> Feats {
   is_saved = game.outcome == :won
   Feats {
     is_saved,
     is_flawless: is_saved and game.stumbles() == 0,
-    is_within_par: is_saved and game.turns.size <= par,
+    is_within_par: is_saved and game.turns.size <= par and not was_helped,
   }
 }
 
@@ -18,11 +18,12 @@ pub fn Feats.chicks(self) -> Chicks {
   [@is_saved, @is_flawless, @is_within_par].count(is_done => is_done)
 }
 
-pub proof fn chicks_are_earned(game: Game, par: Int) {
-  spec chicks = feats(game, par).chicks()
+pub proof fn chicks_are_earned(game: Game, par: Int, was_helped: Bool) {
+  spec chicks = feats(game, par, was_helped).chicks()
   claim (chicks > 0) == (game.outcome == :won)
   claim (chicks == 3)
     == (game.outcome == :won
       and game.turns.size <= par
+      and not was_helped
       and (every turn in game.turns { turn.verdict == :listed }))
 }

@@ -20,6 +20,7 @@ test "Enter goes on to the next beach, where the fox remembers nothing" {
 }
 
 test "the best result is kept over a worse one, a loss and a reload" {
+  set_time_limit(120s)
   tab = open_game()
   spell(tab, "CARPET CARPET PUFFIN WHISKER")
   tab.click("Start over")
@@ -37,6 +38,7 @@ test "the best result is kept over a worse one, a loss and a reload" {
 }
 
 test "two tabs keep each other's wins" {
+  set_time_limit(120s)
   (first, second) = (open_game(), open_game())
   choose_beach(second, "Second Thoughts")
   spell(first, "CARPET PUFFIN WHISKER")

@@ -11,7 +11,9 @@ pub view Ending(on.browse) {
       <ul>
         <Feat is_done={feats.is_saved}>"Lead the fox into the dunes"</Feat>
         <Feat is_done={feats.is_flawless}>"Give him no free moves"</Feat>
-        <Feat is_done={feats.is_within_par}>"Do it in {session.level.par} words"</Feat>
+        <Feat is_done={feats.is_within_par}>
+          "Do it in {session.level.par} words, with no hint"
+        </Feat>
       </ul>
       if session.level.next() is some(next) {
         <button class="primary" autofocus on.click={session.play(next)}>"Next beach"</button>
