@@ -19,11 +19,12 @@
 
 /* The beach is as large as it can be while the whole game still fits in the window. */
 .game {
-  --beach-width: max(480px, (100dvh - 132px) * 1000 / 730);
+  --room-for-the-rest: 132px;
+  --beach-width: max(340px, (100dvh - var(--room-for-the-rest)) * 1000 / 730);
   display: grid;
   grid-template-columns: minmax(0, var(--beach-width)) 320px;
-  grid-template-areas: "header header" "stage side" "turns side";
-  grid-template-rows: auto auto 1fr;
+  grid-template-areas: "header header" "stage side" "turns side" "keys side";
+  grid-template-rows: auto auto auto 1fr;
   justify-content: center;
   gap: 10px 18px;
   padding: 12px 18px;
@@ -55,3 +56,44 @@
 /* Buttons that would be gray take the color of the sand. */
 .game { --secondary: #f0e3c4 }
 .tip.hint { color: var(--lure); font-weight: 700 }
+
+@media (pointer: coarse) {
+  .game { --room-for-the-rest: 280px }
+}
+
+/* A phone on its side has the beach on the left, and the words and the keys on the right. */
+@media (max-height: 500px) and (orientation: landscape) {
+  .game {
+    --room-for-the-rest: 80px;
+    grid-template-columns: minmax(0, var(--beach-width)) minmax(320px, 420px);
+    grid-template-areas: "header header" "stage side" "stage keys" "turns keys";
+    grid-template-rows: auto auto 1fr auto;
+    gap: 4px 10px;
+    padding: 4px 10px;
+  }
+
+  .stage { align-self: start }
+}
+
+@media (max-width: 820px) and (orientation: portrait) {
+  .game {
+    grid-template-columns: minmax(0, 1fr);
+    grid-template-areas: "header" "stage" "side" "turns" "keys";
+    grid-template-rows: auto auto auto auto 1fr;
+    gap: 5px;
+    padding: 4px 6px 0;
+  }
+}
+
+@media (max-width: 820px), (max-height: 500px) {
+  .game h1 { font-size: 1.15rem }
+  .game > header { gap: 2px }
+  .game :is(header, .actions) > button { min-height: 32px; height: 32px }
+  .stage { border-radius: 10px }
+  .side { gap: 5px }
+  .tip { font-size: 0.88rem; line-height: 1.2 }
+}
+
+@media (max-width: 560px) {
+  .beach span { display: none }
+}

@@ -3,6 +3,7 @@ import ./rules/game { Letter }
 import ./session
 import ./views/beaches { Beaches }
 import ./views/ending { Ending }
+import ./views/keyboard { Keyboard }
 import ./views/mind { Mind, Turns }
 import ./views/spelling { Spelling }
 import ./views/stage { Stage }
@@ -51,6 +52,7 @@ view Page() {
         <button on.click={session.start_over()}><Icon name={icons.rotate_ccw}/>"Start over"</button>
       </div>
     </div>
+    <Keyboard/>
     if @is_choosing { <Beaches on.close={@is_choosing = false}/> }
   </main>
 }

@@ -35,3 +35,12 @@ li {
 
 li.stumble { background: #fbdfd8; color: #a12a20 }
 li small { font: 400 0.8rem var(--font-sans); color: inherit }
+
+@media (max-width: 820px), (max-height: 500px) {
+  .mind { padding: 2px 10px; border-radius: 10px }
+  .mind p, .mind .steps { flex-direction: row; align-items: baseline; gap: 5px; white-space: nowrap }
+  .mind strong { font-size: 0.95rem; line-height: 1.6 }
+  .mind small { font-size: 0.72rem }
+  .count { font-size: 0.8rem; line-height: 20px }
+  li { padding: 0 6px; font-size: 0.8rem }
+}

@@ -5,7 +5,11 @@ import ../session
 
 pub view Words() {
   <section class="words">
-    <h2>"Your words " <small>"Point at one to rehearse it"</small></h2>
+    <h2>
+      "Your words "
+      <small class="for-mouse">"Point at one to rehearse it"</small>
+      <small class="for-touch">"Tap one to rehearse it"</small>
+    </h2>
     <ul>
       for word in session.game.beach.words { <li><Word word={word}/></li> }
     </ul>
