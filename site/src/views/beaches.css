@@ -36,3 +36,5 @@ small { color: var(--faint) }
 .brood { display: flex; gap: 2px; color: #b3a283 }
 .brood :global(svg) { display: block; width: 20px; height: 20px }
 .hatched { color: var(--lure) }
+.tide { margin-top: 8px }
+.tide .choice { background: #dcefea }

@@ -1,10 +1,16 @@
 // The dialog in which to choose a beach.
 import icons { Icon }
+import time
 import widgets/dialog
 import ../rules/levels { Level, levels }
+import ../rules/tides
 import ../session
 
+fn today() -> time.Date { time.date(Clock.now() + 1m * Window.utc_offset_minutes()) }
+
 pub view Beaches(on.close) {
+  var tide = tides.level_for(today())
+
   <dialog.Dialog class="beaches" aria-label="Beaches" on.close={on.close()}>
     <header>
       <h2>"Beaches"</h2>
@@ -18,6 +24,9 @@ pub view Beaches(on.close) {
         <li><Choice level={level} title="{i + 1}. {level.name}" on.choose={on.close()}/></li>
       }
     </ol>
+    <div class="tide">
+      <Choice level={@tide} title="Today's tide: a new beach every day" on.choose={on.close()}/>
+    </div>
   </dialog.Dialog>
 }
 

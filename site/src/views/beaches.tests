@@ -2,6 +2,8 @@ import test_tabs { BrowserTab, css, wait }
 import ../helpers {
   beach_name, choose_beach, guess, open_game, spell, steps, turns, type_letters, typed,
 }
+import ../rules/game { Game }
+import ../rules/solver
 
 with test_tabs
 
@@ -73,4 +75,22 @@ test "the last beach leads back to the list" {
   wait(2s)
   tab.click("Choose a beach")
   expect chicks_on(tab, "The Old Fox") == "3 chicks"
+}
+
+test "today's tide goes by the player's own date, and doesn't count among the twelve" {
+  set_time_limit(120s)
+
+  // The page's clock starts at 09:00 UTC on March 1, when it's still February in Hawaii.
+  tab = test_tabs.open_blank_tab()
+  tab.set_time_zone("Pacific/Honolulu")
+  tab.visit("/")
+  tab.set_frame_rate(10)
+  choose_beach(tab, "Tide of 2027-02-28")
+  tide = tides.level_for(time.Date.of(2027, 2, 28) else panic("no such day"))
+  plan = solver.solve(Game(tide.beach)) else panic("no plan")
+  spell(tab, plan.join(" "))
+  wait(2s)
+  tab.click("Choose a beach")
+  expect chicks_on(tab, "Tide of 2027-02-28") == "3 chicks"
+    and tab.is_visible("0 of 36 chicks hatched")
 }
