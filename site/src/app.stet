@@ -1,6 +1,7 @@
 import icons { Icon }
 import ./rules/game { Letter }
 import ./session
+import ./sound
 import ./views/beaches { Beaches }
 import ./views/ending { Ending }
 import ./views/keyboard { Keyboard }
@@ -31,6 +32,14 @@ view Page() {
       >
         <Icon name={icons.map}/>
         <span>{session.level.name}</span>
+      </button>
+      <button
+        class="ghost icon"
+        aria-label="Mute"
+        aria-pressed={sound.is_muted}
+        on.click={sound.toggle()}
+      >
+        <Icon name={if sound.is_muted { icons.volume_x } else { icons.volume_2 }}/>
       </button>
     </header>
     <div class="stage">

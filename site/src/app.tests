@@ -84,3 +84,11 @@ test "a hint lasts for one word, and costs the third chick until the next attemp
   wait(2s)
   expect tab.is_visible("3 chicks hatched!")
 }
+
+test "muting is remembered" {
+  tab = open_game()
+  expect tab.attribute("Mute", "aria-pressed") == "false"
+  tab.click("Mute")
+  tab.reload()
+  expect tab.attribute("Mute", "aria-pressed") == "true"
+}

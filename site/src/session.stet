@@ -5,6 +5,7 @@ import ./rules/hints { Hint }
 import ./rules/levels { Level }
 import ./rules/progress { Progress }
 import ./rules/score
+import ./sound
 
 live saved = storage.slot("progress", Progress {})
 pub live progress = @saved.value
@@ -50,14 +51,18 @@ pub fn point_at(word: Str?) { @pointed_word = word }
 pub live is_erasing_refused = refuse_to_erase.running
 
 pub fn type_letter(letter: Letter) {
+  if @game.outcome != :playing { return }
   refuse_to_erase.stop()
   @game.type_letter(letter)
+  sound.after_letter(@game)
 }
 
 pub fn finish_word() {
+  if @game.outcome != :playing or @game.typed.is_empty() { return }
   refuse_to_erase.stop()
-  if not @game.typed.is_empty() { @hint = none }
+  @hint = none
   @game.finish_word()
+  sound.after_word(@game)
 
   (name, chicks) = (copy @level.name, @feats.chicks())
   if chicks > 0 { @saved.change(it => it.record(name, chicks)) }
