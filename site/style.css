@@ -33,7 +33,9 @@
 }
 
 .game > header { grid-area: header; display: flex; align-items: center; gap: 6px }
-.game h1 { margin: 0 auto 0 0; font-size: 1.7rem; white-space: nowrap }
+.game h1 { margin: 0; font-size: 1.7rem; white-space: nowrap }
+.tagline { margin: 6px 12px 0; color: var(--faint); font: italic 1.05rem var(--font-heading) }
+.beach { margin-inline-start: auto }
 
 .stage {
   grid-area: stage;
@@ -59,6 +61,10 @@
 
 @media (pointer: coarse) {
   .game { --room-for-the-rest: 280px }
+}
+
+@media (max-width: 1100px), (max-height: 600px), (pointer: coarse) {
+  .tagline { display: none }
 }
 
 /* A phone on its side has the beach on the left, and the words and the keys on the right. */

@@ -4,15 +4,18 @@ import ./session
 import ./sound
 import ./views/beaches { Beaches }
 import ./views/ending { Ending }
+import ./views/help { Help }
 import ./views/keyboard { Keyboard }
 import ./views/mind { Mind, Turns }
 import ./views/spelling { Spelling }
 import ./views/stage { Stage }
 import ./views/words { Words }
 
-view Page() {
-  var is_choosing = false
+type OpenDialog = beaches | help
 
+var open_dialog: OpenDialog? = none
+
+view Page() {
   // A click leaves the focus where it is. Otherwise the Enter that's meant to finish a word would
   // press the last button that was clicked.
   <main
@@ -22,48 +25,65 @@ view Page() {
     on.keydown={press(event)}
     on.mousedown.prevent={}
   >
-    <header>
-      <h1>"The Broken Wing Trick"</h1>
-      <button
-        class="beach"
-        aria-label="Beaches"
-        aria-description={session.level.name}
-        on.click={@is_choosing = true}
-      >
-        <Icon name={icons.map}/>
-        <span>{session.level.name}</span>
-      </button>
-      <button
-        class="ghost icon"
-        aria-label="Mute"
-        aria-pressed={sound.is_muted}
-        on.click={sound.toggle()}
-      >
-        <Icon name={if sound.is_muted { icons.volume_x } else { icons.volume_2 }}/>
-      </button>
-    </header>
+    <Header/>
     <div class="stage">
       <Stage/>
       <Spelling/>
     </div>
     <Turns/>
-    <div class="side">
-      <Mind/>
+    <Side/>
+    <Keyboard/>
+    if @open_dialog == :beaches { <Beaches on.close={@open_dialog = none}/> }
+    if @open_dialog == :help { <Help on.close={@open_dialog = none}/> }
+  </main>
+}
+
+view Header() {
+  <header>
+    <h1>"The Broken Wing Trick"</h1>
+    <p class="tagline">"Start one word, finish another, and lure the fox into the dunes."</p>
+    <button
+      class="beach"
+      aria-label="Beaches"
+      aria-description={session.level.name}
+      on.click={@open_dialog = :beaches}
+    >
+      <Icon name={icons.map}/>
+      <span>{session.level.name}</span>
+    </button>
+    <button
+      class="ghost icon"
+      aria-label="Mute"
+      aria-pressed={sound.is_muted}
+      on.click={sound.toggle()}
+    >
+      <Icon name={if sound.is_muted { icons.volume_x } else { icons.volume_2 }}/>
+    </button>
+    <button class="ghost icon" aria-label="How to play" on.click={@open_dialog = :help}>
+      <Icon name={icons.circle_question_mark}/>
+    </button>
+  </header>
+}
+
+view Side() {
+  <div class="side">
+    <Mind/>
+    if session.is_ending_shown {
+      <Ending on.browse={@open_dialog = :beaches}/>
+    } else {
       <p class="tip" class.hint={session.hint is not none} aria-live="polite">
         {session.hint?.advice() else session.level.tip}
       </p>
-      if session.is_ending_shown { <Ending on.browse={@is_choosing = true}/> } else { <Words/> }
-      <div class="actions">
-        <button disabled={session.game.outcome != :playing} on.click={session.ask_for_hint()}>
-          <Icon name={icons.lightbulb}/>
-          if session.ask_for_hint.running { "Thinking…" } else { "Hint" }
-        </button>
-        <button on.click={session.start_over()}><Icon name={icons.rotate_ccw}/>"Start over"</button>
-      </div>
+      <Words/>
+    }
+    <div class="actions">
+      <button disabled={session.game.outcome != :playing} on.click={session.ask_for_hint()}>
+        <Icon name={icons.lightbulb}/>
+        if session.ask_for_hint.running { "Thinking…" } else { "Hint" }
+      </button>
+      <button on.click={session.start_over()}><Icon name={icons.rotate_ccw}/>"Start over"</button>
     </div>
-    <Keyboard/>
-    if @is_choosing { <Beaches on.close={@is_choosing = false}/> }
-  </main>
+  </div>
 }
 
 fn press(event: KeyEvent) {

@@ -33,7 +33,7 @@ test "letters can't be taken back" {
 test "an unfinished word and an unlisted one each give a free move" {
   tab = open_game()
   spell(tab, "WHISKER CARP")
-  expect steps(tab) == "5"
+  expect steps(tab) == "5" and tab.is_visible("That gave him a free move. Try another word.")
   type_letters(tab, "PUFT")
   expect tab.is_visible("That's not on your list. Enter gives it up.")
   tab.press("enter")
@@ -91,4 +91,13 @@ test "muting is remembered" {
   tab.click("Mute")
   tab.reload()
   expect tab.attribute("Mute", "aria-pressed") == "true"
+}
+
+test "keys don't reach the fox while the rules are open" {
+  tab = open_game()
+  tab.click(css("header button[aria-label='How to play']"))
+  type_letters(tab, "ZZZ")
+  tab.click("Back to the beach")
+  spell(tab, "CARPET")
+  expect turns(tab) == ["CARPET"]
 }

@@ -12,7 +12,7 @@ fn dune(column: Int, row: Int, radius: Int) -> Dune { Dune { center: cell(column
 pub const levels: List<Level> = [
   Level {
     name: "First Flutter",
-    tip: "Type CARPET and press Enter. He'll run toward CARP until the E gives you away.",
+    tip: "Type CARPET, and he'll run toward CARP until the E gives you away. Keep fooling him until a word leaves him in the green dunes.",
     par: 3,
     beach: Beach {
       nest: cell(6, 8),

@@ -20,7 +20,15 @@ fn prompt(game: Game, is_erasing_refused: Bool) -> Str {
   if game.outcome == :won { return "He's lost in the dunes. Your eggs are safe!" }
   if game.outcome == :lost { return "He's at the nest." }
   if is_erasing_refused { return "Letters can't be taken back." }
-  if game.typed.is_empty() { return "Type one of your words." }
+  if game.typed.is_empty() {
+    has_stumbled = game.turns.last() is some(turn) and turn.verdict != :listed
+    return if has_stumbled {
+      "That gave him a free move. Try another word."
+    } else {
+      "Type one of your words."
+    }
+  }
+
   match game.verdict() {
     :listed => "Press Enter to finish the word."
     :unfinished => "Keep going."
