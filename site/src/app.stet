@@ -1,4 +1,5 @@
 import icons { Icon }
+import widgets/toasts
 import ./rules/game { Letter }
 import ./session
 import ./sound
@@ -35,6 +36,7 @@ view Page() {
     <Keyboard/>
     if @open_dialog == :beaches { <Beaches on.close={@open_dialog = none}/> }
     if @open_dialog == :help { <Help on.close={@open_dialog = none}/> }
+    <toasts.ToastList/>
   </main>
 }
 

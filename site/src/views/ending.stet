@@ -1,5 +1,6 @@
 // How the game ended, and what to do next.
 import icons { Icon }
+import widgets/toasts
 import ../session
 
 pub view Ending(on.browse) {
@@ -20,11 +21,12 @@ pub view Ending(on.browse) {
       } else {
         <button class="primary" autofocus on.click={on.browse()}>"Choose a beach"</button>
       }
+      <button on.click={await copy_result()}><Icon name={icons.share_2}/>"Copy result"</button>
     } else {
       <h2>"He found the nest"</h2>
       <p>
         if session.game.trail.last()?.reason == :free_move {
-          "That word wasn't one of yours, and his free move took him all the way."
+          "You stumbled over that word, and his free move took him all the way."
         } else {
           "Rehearse a word before you type it, to see how near the eggs it takes him."
         }
@@ -42,4 +44,17 @@ view Feat(is_done: Bool, children: view()) {
     </span>
     children()
   </li>
+}
+
+// The result leaves out the words, so that it doesn't spoil the beach for a friend.
+fn copy_result() {
+  (level, chicks) = (session.level, session.feats.chicks())
+  brood = "🐣".repeat(chicks) + "🥚".repeat(3 - chicks)
+  words = session.game.turns.size.with_noun("word", "words")
+  result = "The Broken Wing Trick: {level.name}\n{brood} {words}, par {level.par}"
+  if await Clipboard.write(result) {
+    toasts.show("Copied.", kind: :success)
+  } else {
+    toasts.show("This browser wouldn't copy it.", kind: :error)
+  }
 }

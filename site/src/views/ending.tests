@@ -49,3 +49,12 @@ test "starting over during the pause leaves no ending to turn up later" {
   wait(3s)
   expect tab.count(css(".ending")) == 0 and steps(tab) == "3"
 }
+
+test "the result can be copied for a friend, without the words" {
+  tab = open_game()
+  spell(tab, "CARPET CARPET PUFFIN WHISKER")
+  wait(2s)
+  tab.click("Copy result")
+  expect test_tabs.becomes_true(2s, () => tab.is_visible("Copied."))
+  expect tab.copied() == "The Broken Wing Trick: First Flutter\n🐣🐣🥚 4 words, par 3"
+}
