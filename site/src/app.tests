@@ -14,7 +14,7 @@ test "the guess and the distance follow each letter of CARPET" {
   expect seen
     == ["Your eggs 3", "CARP 4", "CARP 5", "CARP 6", "CARP 7", "Your eggs 6", "Your eggs 5"]
   expect tab.texts(css(".tiles .lured")).join("") == "CARP"
-  expect tab.is_visible("Press Enter to finish the word.")
+  expect tab.is_visible("Press Enter to finish.")
   tab.press("space")
   expect typed(tab) == "" and steps(tab) == "5" and turns(tab) == ["CARPET"]
   expect tab.is_visible("1 word, par 3")

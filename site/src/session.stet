@@ -35,24 +35,17 @@ task show_ending {
   @is_ending_shown = true
 }
 
-var pointed_word: Text? = none
+// The word whose route is drawn on the beach. Typing clears it, to leave the stage to the plover.
+pub var rehearsed_word: Text? = none
 
-// The word that's pointed at is rehearsed for as long as the player still has a choice of words.
-pub live rehearsed_word: Text? = rehearsable(@game, @pointed_word)
-
-fn rehearsable(game: Game, pointed: Text?) -> Text? {
-  word = try pointed
-  choices = game.beach.words.filter(choice => choice.starts_with(game.typed))
-  if choices.size > 1 and choices.has(word) { word } else { none }
-}
-
-pub fn point_at(word: Str?) { @pointed_word = word }
+pub fn rehearse(word: Str?) { @rehearsed_word = word }
 
 pub live is_erasing_refused = refuse_to_erase.running
 
 pub fn type_letter(letter: Letter) {
   if @game.outcome != :playing { return }
   refuse_to_erase.stop()
+  @rehearsed_word = none
   @game.type_letter(letter)
   sound.after_letter(@game)
 }
@@ -95,7 +88,7 @@ pub fn start_over() {
   @attempt += 1
   ask_for_hint.stop()
   Window.focus("game")
-  @pointed_word = none
+  @rehearsed_word = none
   @hint = none
   @was_helped = false
 }

@@ -13,11 +13,28 @@ pub fn draw(pen: Pen, game: Game, word: Str, text_size: F64) {
   if steps.is_empty() { return }
 
   draw_ghost(pen, game, future)
-  for i, step in steps {
-    position = game.typed.size + i
-    color = if step.reason == :lured { lure } else { danger }
-    from = place_after(future, game.trail.size + i)
-    draw_hop(pen, from, center_of(step.to), word[position..position + 1], color, text_size * 0.74)
+  hops = List.filled_by(
+    steps.size,
+    i => (place_after(future, game.trail.size + i), center_of(steps[i].to)),
+  )
+  for i, (from, to) in hops {
+    if from == to { continue }
+
+    // Where he comes back the same way, each hop bulges to its left to keep clear of the other.
+    bulge = if hops.has((to, from)) { 0.55 } else { 0.0 }
+    bend = from.part_way_to(to, 0.5).moved((to.y - from.y) * bulge, (from.x - to.x) * bulge)
+    color = if steps[i].reason == :lured { lure } else { danger }
+    line(pen, color, 3.0, "M{from.x} {from.y} Q{bend.x} {bend.y} {to.x} {to.y}")
+    oval(pen, color, to.x, to.y, 4.5, 4.5)
+
+    letter = word[game.typed.size + i]
+    draw_letter(
+      pen,
+      from.part_way_to(to, 0.5).part_way_to(bend, 0.5),
+      letter,
+      color,
+      text_size * 0.74,
+    )
   }
 }
 
@@ -35,17 +52,9 @@ fn draw_ghost(pen: Pen, game: Game, future: Game) {
   })
 }
 
-// Each hop bulges to its left, so the way back doesn't cover the way out.
-fn draw_hop(pen: Pen, from: Point, to: Point, letter: Str, color: Str, size: F64) {
-  if from == to { return }
-  middle = from.part_way_to(to, 0.5)
-  bend = middle.moved((to.y - from.y) * 0.55, (from.x - to.x) * 0.55)
-  line(pen, color, 3.0, "M{from.x} {from.y} Q{bend.x} {bend.y} {to.x} {to.y}")
-  oval(pen, color, to.x, to.y, 4.5, 4.5)
-
-  top = middle.part_way_to(bend, 0.5)
-  oval(pen, color, top.x, top.y, size * 0.72, size * 0.72)
+fn draw_letter(pen: Pen, place: Point, letter: u8, color: Str, size: F64) {
+  oval(pen, color, place.x, place.y, size * 0.72, size * 0.72)
   set_font(pen, size)
   pen.fill_style = cream
-  pen.fill_text(letter, top.x, top.y + size * 0.06)
+  pen.fill_text("{Char(letter)}", place.x, place.y + size * 0.06)
 }

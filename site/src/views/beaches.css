@@ -1,8 +1,8 @@
 .beaches { width: min(720px, 100vw - 24px); max-width: none; background: var(--paper) }
 
-header { display: flex; align-items: center; gap: 12px; margin-bottom: 12px }
+header { display: flex; flex-wrap: nowrap; align-items: center; gap: 12px; margin-bottom: 12px }
 h2 { margin: 0; font: 700 1.6rem / 1.2 var(--font-heading) }
-.total { margin: 0 auto 0 0; color: var(--faint) }
+.total { flex: 1; margin: 0; color: var(--faint); font-size: 0.9rem; line-height: 1.2 }
 
 ol {
   display: grid;
@@ -36,5 +36,5 @@ small { color: var(--faint) }
 .brood { display: flex; gap: 2px; color: #b3a283 }
 .brood :global(svg) { display: block; width: 20px; height: 20px }
 .hatched { color: var(--lure) }
-.tide { margin-top: 8px }
+.tide { margin-bottom: 8px }
 .tide .choice { background: #dcefea }

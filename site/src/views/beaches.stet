@@ -19,14 +19,14 @@ pub view Beaches(on.close) {
         <Icon name={icons.x}/>
       </button>
     </header>
+    <div class="tide">
+      <Choice level={@tide} title="Today's tide: a new beach every day" on.choose={on.close()}/>
+    </div>
     <ol>
       for i, level in levels key i {
         <li><Choice level={level} title="{i + 1}. {level.name}" on.choose={on.close()}/></li>
       }
     </ol>
-    <div class="tide">
-      <Choice level={@tide} title="Today's tide: a new beach every day" on.choose={on.close()}/>
-    </div>
   </dialog.Dialog>
 }
 

@@ -7,8 +7,8 @@
   align-items: center;
   align-content: center;
   justify-content: center;
-  gap: 0 2cqw;
-  padding: 1cqw 2cqw 0;
+  gap: 5px 2cqw;
+  padding: 1cqw 2cqw;
   pointer-events: none;
 }
 

@@ -30,7 +30,7 @@ fn prompt(game: Game, is_erasing_refused: Bool) -> Str {
   }
 
   match game.verdict() {
-    :listed => "Press Enter to finish the word."
+    :listed => "Press Enter to finish."
     :unfinished => "Keep going."
     :unlisted => "That's not on your list. Enter gives it up."
   }

@@ -26,11 +26,11 @@ view Word(word: Str) {
     class.ruled-out={not word.starts_with(game.typed)}
     aria-label="Rehearse {word}"
     aria-description={route(game, guesses)}
-    on.pointerenter={session.point_at(word)}
-    on.focus={session.point_at(word)}
-    on.click={session.point_at(word)}
-    on.pointerleave={session.point_at(none)}
-    on.blur={session.point_at(none)}
+    on.pointermove={session.rehearse(word)}
+    on.focus={session.rehearse(word)}
+    on.click={session.rehearse(word)}
+    on.pointerleave={session.rehearse(none)}
+    on.blur={session.rehearse(none)}
   >
     <span class="letters">
       for i, guess in guesses key i {

@@ -25,10 +25,12 @@ test "rehearsing a word doesn't play it" {
   expect rehearsed(tab) == ["PUFFIN"]
 }
 
-test "typing rules words out, even one that's pointed at" {
+test "typing rules words out and clears the rehearsal, until a word is pointed at again" {
   tab = open_game()
   tab.hover("Rehearse WHISKER")
   type_letters(tab, "C")
   expect tab.texts(css(".ruled-out .letters")) == ["PUFFIN", "WHISKER"]
   expect rehearsed(tab) == []
+  tab.hover("Rehearse CARPET")
+  expect rehearsed(tab) == ["CARPET"]
 }
