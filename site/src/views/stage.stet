@@ -5,13 +5,33 @@ import ../picture/layout
 import ../picture/motion { Motion }
 import ../picture/paint { Pen }
 import ../picture/scene
+import ../rules/game { Game }
+import ../rules/grid
 import ../session
 
 const widest_canvas = 2400
 
 pub view Stage() {
   <canvas id="ground" aria-hidden="true"></canvas>
-  <canvas id="scene" role="img" aria-label="The beach" on.mount={await animate(element)}></canvas>
+  <canvas
+    id="scene"
+    role="img"
+    aria-label={describe(session.game)}
+    on.mount={await animate(element)}
+  ></canvas>
+}
+
+// What the picture shows, for someone who can't see it.
+fn describe(game: Game) -> Text {
+  var sentences: List<Text> = ["The beach."]
+  for i, stone in game.beach.stones {
+    ground = if game.beach.is_in_dunes(stone.cell) { "in the dunes" } else { "on the sand" }
+    steps = grid.distance(game.fox, stone.cell).with_noun("step", "steps")
+    scratches = game.record[i].tricks.with_noun("scratch", "scratches")
+    sentences.push("{stone.word} is {ground}, {steps} from the fox, with {scratches}.")
+  }
+
+  sentences.join(" ")
 }
 
 fn animate(canvas: HTMLCanvasElement) {

@@ -109,3 +109,12 @@ test "an egg hatches for each chick that's earned" {
   expect tab.is_visible("2 chicks hatched!")
   expect eggs.map(((x, y)) => shows(tab, shell, x, y, length: 6)) == [false, false, true]
 }
+
+test "the picture is described in words too" {
+  tab = open_game()
+  spell(tab, "WHISKER")
+  expect tab.name_of(css("#scene"))
+    == "The beach. CARP is in the dunes, 6 steps from the fox, with 0 scratches. "
+      + "PUFF is in the dunes, 6 steps from the fox, with 0 scratches. "
+      + "WHISK is in the dunes, 6 steps from the fox, with 1 scratch."
+}
