@@ -101,3 +101,8 @@ test "keys don't reach the fox while the rules are open" {
   spell(tab, "CARPET")
   expect turns(tab) == ["CARPET"]
 }
+
+test "the page survives random clicks, keys and reloads" {
+  set_time_limit(180s)
+  open_game().run_random_steps(60)
+}

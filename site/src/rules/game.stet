@@ -43,6 +43,12 @@ pub fn Game.new(take beach: Beach) -> Game {
 // The stone that he's running toward, by its position in the beach's list.
 pub fn Game.guess(self) -> Int? { fox.guess(@record, @typed) }
 
+// Two games with the same letters and the same record give the same guess, wherever the fox stands
+// and whatever words the player has.
+pub proof fn judges_only_letters_and_record(one: Game, other: Game) {
+  claim if one.typed == other.typed and one.record == other.record { one.guess() == other.guess() }
+}
+
 pub fn Game.steps_from_nest(self) -> Int { distance(@fox, @beach.nest) }
 
 pub fn Game.stumbles(self) -> Int { @turns.count(turn => turn.verdict != :listed) }
@@ -71,6 +77,9 @@ pub fn Game.type_letter(edit self, letter: Letter) {
 
   claim @record == old @record and @turns == old @turns and @word_start == old @word_start
   claim identical(@beach, old @beach)
+
+  // The guess that's shown after a letter is the one that he stepped toward.
+  claim if was_playing { @guess() == fox.guess(old @record, @typed) }
 
   // No letter lets him leap at the nest.
   claim distance(old @fox, @fox) <= 1

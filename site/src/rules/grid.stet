@@ -54,3 +54,8 @@ pub fn step_toward(from: Cell, goal: Cell) -> Cell {
     Cell { column: from.column + sideways, row: from.row + (if down > 0 { 1 } else { -1 }) }
   }
 }
+
+// With step_toward's claims, this shows that a distance really is the length of the shortest walk.
+pub proof fn no_step_is_a_shortcut(from: Cell, to: Cell, goal: Cell) {
+  claim if are_neighbors(from, to) { distance(to, goal) >= distance(from, goal) - 1 }
+}

@@ -35,3 +35,17 @@ test "there's no plan within too tight a limit, or once the game is over" {
   expect solve(game, limit: 2) is none
   expect solve(game.after("CARPET").after("PUFFIN").after("WHISKER")) is none
 }
+
+fn count_wins(game: Game, words: Int) -> Int {
+  if game.outcome != :playing or words == 0 {
+    return if game.outcome == :won { 1 } else { 0 }
+  }
+
+  game.beach.words.sum(word => count_wins(game.after(word), words - 1))
+}
+
+test "the last two beaches have just one solution in par, as their tips say" {
+  set_time_limit(120s)
+  level = levels[each(10, 11)]
+  expect count_wins(Game(level.beach), level.par) == 1
+}
