@@ -1,7 +1,7 @@
 // These read the canvas back. Each place is worked out by hand: a cell's center is at
 // (80 + 30 × column, 92 + 48 × row), and on the first beach the fox starts at (380, 380).
 import test_tabs { BrowserTab, TestColor, css, wait }
-import ../helpers { open_game, spell, type_letters }
+import ../helpers { choose_beach, open_game, spell, type_letters }
 
 with test_tabs
 
@@ -66,6 +66,9 @@ test "a stone lights up the letters that he has matched" {
   wait(300ms)
   expect [840.0, 853.0, 867.0, 880.0].map(x => shows(tab, teal, x, 312.0))
     == [true, true, false, false]
+
+  // PUFF isn't his guess, so its P stays dark.
+  expect not shows(tab, teal, 720.0, 120.0)
 }
 
 test "each trick scratches one more letter of the stone that fooled him" {
@@ -94,6 +97,9 @@ test "a rehearsal of WHISKER hops five cells out and two back, and leaves the fo
   wait(300ms)
   expect shows(tab, teal, 440.0, 380.0) and shows(tab, teal, 680.0, 377.0)
   expect shows(tab, red, 620.0, 380.0) and shows(tab, red, 560.0, 380.0)
+
+  // The ring marks the cell where he would stop.
+  expect shows(tab, teal, 560.0, 396.0)
   expect not shows(tab, teal, 740.0, 380.0) and is_fox_at(tab, 380.0, 380.0)
 }
 
@@ -117,4 +123,34 @@ test "the picture is described in words too" {
     == "The beach. CARP is in the dunes, 6 steps from the fox, with 0 scratches. "
       + "PUFF is in the dunes, 6 steps from the fox, with 0 scratches. "
       + "WHISK is in the dunes, 6 steps from the fox, with 1 scratch."
+}
+
+// After one letter the bubble is centered at x = 446. It ends at 487 for CARP, and 493 for WHISK.
+test "his bubble is the size of the word that he has guessed" {
+  (letter, edge) = each(("C", 486.5), ("W", 492.5))
+  tab = open_game()
+  type_letters(tab, letter)
+  wait(1s)
+  expect shows(tab, teal, edge, 284.0) and not shows(tab, teal, edge + 4.0, 284.0, length: 6)
+}
+
+test "a line of dashes leads to the stone that he has guessed" {
+  (letter, is_level) = each(("W", true), ("C", false))
+  tab = open_game()
+  type_letters(tab, letter)
+  wait(1s)
+
+  // Only WHISK is level with him.
+  dashes = List.filled_by(14, i => color_at(tab, "#scene", 760.0 + F64(i), 380.0))
+  expect dashes.any(color => color.a > 100 and color.g > color.r) == is_level
+}
+
+test "another beach has its own dunes" {
+  tab = open_game()
+  wait(300ms)
+  choose_beach(tab, "Once Bitten")
+  wait(300ms)
+  dune = color_at(tab, "#ground", 140.0, 188.0)
+  sand = color_at(tab, "#ground", 650.0, 236.0)
+  expect dune.g > dune.r and sand.r > sand.g > sand.b
 }
