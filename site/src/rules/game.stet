@@ -33,6 +33,7 @@ pub type Game {
 
 pub fn Game.new(take beach: Beach) -> Game {
   claim result.outcome == :playing and result.fox == beach.fox_start and result.typed.is_empty()
+  claim result.beach.value == beach and result.word_start == result.fox and result.turns.is_empty()
   claim every memory in result.record { memory.tricks == 0 }
 
   start = beach.fox_start

@@ -41,6 +41,9 @@ pub fn step_toward(from: Cell, goal: Cell) -> Cell {
   claim if from == goal { result == from } else { are_neighbors(from, result) }
   claim distance(result, goal) == max(0, distance(from, goal) - 1)
 
+  // A step off the grid would panic.
+  claim never panics
+
   if from == goal { return from }
   across = goal.column - from.column
   down = goal.row - from.row
