@@ -1,7 +1,7 @@
 .beaches { width: min(720px, 100vw - 24px); max-width: none; background: var(--paper) }
 
 header { display: flex; flex-wrap: nowrap; align-items: center; gap: 12px; margin-bottom: 12px }
-h2 { margin: 0; font: 700 1.6rem / 1.2 var(--font-heading) }
+h2 { flex: none; margin: 0; font: 700 1.6rem / 1.2 var(--font-heading) }
 .total { flex: 1; margin: 0; color: var(--faint); font-size: 0.9rem; line-height: 1.2 }
 
 ol {
