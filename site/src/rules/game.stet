@@ -30,6 +30,8 @@ pub type Game {
   claim every i, memory in @record { memory.word == @beach.stones[i].word }
   claim (@outcome == :lost) == (@fox == @beach.nest)
   claim if @outcome == :won { @beach.is_in_dunes(@fox) }
+  claim if @typed.is_empty() { @word_start == @fox }
+  claim if @outcome == :playing { @word_start != @beach.nest }
 
 pub fn Game.new(take beach: Beach) -> Game {
   claim result.outcome == :playing and result.fox == beach.fox_start and result.typed.is_empty()
@@ -112,11 +114,12 @@ pub fn Game.finish_word(edit self) {
   claim if has_word and not is_listed { distance(@fox, nest) == max(0, nearest - 1) }
   claim identical(@beach, old @beach)
 
-  // Finishing a listed word never costs a step, and a stumble is never a way to gain ground.
+  // Finishing a listed word never costs a step. A stumble always costs ground, whether that's
+  // counted from the word's first letter or from its last.
   claim if is_listed { @fox == old @fox }
   claim if has_word and not is_listed {
     distance(@fox, nest) < distance(old @fox, nest)
-      and distance(@fox, nest) <= distance(old @word_start, nest)
+      and distance(@fox, nest) < distance(old @word_start, nest)
   }
 
   if @outcome != :playing or @typed.is_empty() { return }
@@ -131,7 +134,7 @@ pub fn Game.finish_word(edit self) {
 // He wins back whatever ground the word cost him, and one step more. With a move of a fixed length,
 // it would pay to type out a long stone and stumble on purpose.
 fn Game.take_free_move(edit self) {
-  require @outcome == :playing
+  require @outcome == :playing, not @typed.is_empty()
 
   nest = @beach.nest
   remaining = max(0, min(distance(@word_start, nest), distance(@fox, nest)) - 1)
