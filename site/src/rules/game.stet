@@ -33,10 +33,22 @@ pub type Game {
   claim if @typed.is_empty() { @word_start == @fox }
   claim if @outcome == :playing { @word_start != @beach.nest }
 
+  // He never leaps. His trail leads a step at a time from where he started to where he stands.
+  claim @fox == place_after(@beach.fox_start, @trail, @trail.size)
+  claim every i, step in @trail {
+    distance(place_after(@beach.fox_start, @trail, i), step.to) <= 1
+  }
+
+spec fn place_after(start: Cell, trail: [Step], steps: Int) -> Cell {
+  require 0 <= steps <= trail.size
+
+  if steps == 0 { start } else { trail[steps - 1].to }
+}
+
 pub fn Game.new(take beach: Beach) -> Game {
   claim result.outcome == :playing and result.fox == beach.fox_start and result.typed.is_empty()
   claim result.beach.value == beach and result.word_start == result.fox and result.turns.is_empty()
-  claim every memory in result.record { memory.tricks == 0 }
+  claim result.trail.is_empty(), every memory in result.record { memory.tricks == 0 }
 
   start = beach.fox_start
   record = beach.stones.map(stone => Memory { word: stone.word })
@@ -84,6 +96,11 @@ pub fn Game.type_letter(edit self, letter: Letter) {
   // The guess that's shown after a letter is the one that he stepped toward.
   claim if was_playing { @guess() == fox.guess(old @record, @typed) }
 
+  claim if was_playing {
+    reason: Reason = if @guess() is none { :unconvinced } else { :lured }
+    @trail == old @trail + [Step { to: @fox, reason }]
+  }
+
   // No letter lets him leap at the nest.
   claim distance(old @fox, @fox) <= 1
 
@@ -113,6 +130,17 @@ pub fn Game.finish_word(edit self) {
 
   claim if has_word and not is_listed { distance(@fox, nest) == max(0, nearest - 1) }
   claim identical(@beach, old @beach)
+
+  // The free move is a walk from where he stood, with every step toward the nest.
+  claim @trail.starts_with(old @trail)
+  claim @trail.size - old @trail.size == distance(old @fox, nest) - distance(@fox, nest)
+  claim every i in old @trail.size..@trail.size {
+    from = place_after(@beach.fox_start, @trail, i)
+    @trail[i] == Step { to: step_toward(from, nest), reason: :free_move }
+  }
+
+  // So he ends up between there and the nest, and never off to one side or beyond it.
+  claim distance(old @fox, @fox) + distance(@fox, nest) == distance(old @fox, nest)
 
   // Finishing a listed word never costs a step. A stumble always costs ground, whether that's
   // counted from the word's first letter or from its last.

@@ -1,5 +1,6 @@
 import ./beach { Dune, Stone }
 import ./grid { cell }
+import ./levels
 
 // The nest, the fox, the stone CARP and the dunes are all in one row, so steps are easy to count.
 fn strip(fox_column: Int) -> Game {
@@ -45,6 +46,20 @@ test "an unlisted word that lost ground costs one step more" {
   game = strip(10).after("ZOO")
   expect game.steps_from_nest() == 1
   expect game.turns == [Turn { word: "ZOO", verdict: :unlisted }] and game.stumbles() == 1
+}
+
+test "the free move is a walk back from where the word left him" {
+  walk = strip(6).after("CARP").trail[4..]
+  expect walk.map(step => step.to) == [12, 10, 8, 6, 4].map(column => cell(column, 4))
+  expect walk.all(step => step.reason == :free_move)
+}
+
+// Twin Dunes has its nest at (14, 8), with room on every side. He starts four steps away, and STAM
+// leads him around it without gaining ground.
+test "the free move ends on the side of the nest that he came from" {
+  game = Game(levels.levels[8].beach).after("STAM")
+  expect game.trail.map(step => (step.to.column, step.to.row))
+    == [(20, 8), (19, 7), (20, 6), (19, 5), (18, 6)]
 }
 
 test "finishing with nothing typed is free" {
