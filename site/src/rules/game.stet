@@ -176,10 +176,48 @@ fn Game.take_free_move(edit self) {
   if @fox == nest { @outcome = :lost }
 }
 
+// These two are the player's two moves, in a form that a claim can call.
+pub fn with_letter(game: Game, letter: Letter) -> Game {
+  var next = game
+  next.type_letter(letter)
+  next
+}
+
+pub fn with_enter(game: Game) -> Game {
+  var next = game
+  next.finish_word()
+  next
+}
+
+// The game after the player has pressed each of these keys in turn.
+spec fn with_keys(game: Game, keys: [u8]) -> Game {
+  key = keys.last() else return game
+  before = with_keys(game, keys[..keys.size - 1])
+  if Letter.of(key) is some(letter) { with_letter(before, letter) } else { before }
+}
+
+// The game after the player has pressed these keys, and then Enter.
+pub spec fn entering(game: Game, keys: [u8]) -> Game { with_enter(with_keys(game, keys)) }
+
 // The game as it would be after typing these letters and finishing the word.
 pub fn Game.after(self, letters: Str) -> Game {
+  claim identical(result, entering(self, letters.bytes))
+
+  // Unless he reaches the nest on the way, that plays one word, with no letter lost or added.
+  claim if @outcome != :playing { identical(result, self) }
+  claim if @outcome == :playing and result.outcome != :lost and @typed.size + letters.size > 0 {
+    result.typed.is_empty()
+      and result.turns.size == @turns.size + 1
+      and result.turns.starts_with(@turns)
+      and result.turns[@turns.size].word == @typed + letters
+  }
+
+  claim identical(result.beach, @beach)
+
   var game = self
-  for byte in letters.bytes {
+  for done, byte in letters.bytes {
+    invariant identical(game, with_keys(self, letters.bytes[..done]))
+
     game.type_letter(Letter.of(byte) else panic("words are in capitals"))
   }
 
@@ -189,6 +227,9 @@ pub fn Game.after(self, letters: Str) -> Game {
 
 // The game as it would be after spelling this word, unless the letters so far rule that out.
 pub fn Game.completing(self, word: Str) -> Game? {
+  claim (result is none) == (@outcome != :playing or not word.starts_with(@typed))
+  claim if result is some(next) { identical(next, entering(self, word.bytes[@typed.size..])) }
+
   if @outcome != :playing { return none }
   @after(try word.strip_prefix(@typed))
 }
