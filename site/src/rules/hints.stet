@@ -1,10 +1,21 @@
 // Advice for a player who's stuck.
-import ./game { Game }
-import ./solver
+import ./game { Game, with_enter }
+import ./solver { wins }
 
 pub type Hint = try_word(word: Text, words_to_go: Int) | give_up_word | start_over
 
 pub fn hint(game: Game) -> Hint {
+  // A player who takes the advice can go on to win.
+  claim if result is :try_word(word, words_to_go) {
+    any plan: List<Text> {
+      plan.first() == word and plan.size == words_to_go and wins(game, plan)
+    }
+  }
+
+  claim if result == :give_up_word {
+    not game.typed.is_empty() and (any plan: List<Text> { wins(with_enter(game), plan) })
+  }
+
   if solver.solve(game) is some(plan) { return :try_word(plan[0], plan.size) }
 
   // If no word on the list will do, a stumble may still leave a way out.

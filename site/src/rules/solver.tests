@@ -1,3 +1,4 @@
+import ./helpers { can_win_in }
 import ./levels { levels }
 
 test "the plan for each beach wins it, in exactly par" {
@@ -10,16 +11,41 @@ test "the plan for each beach wins it, in exactly par" {
   expect plan.size == level.par
 }
 
-// This tries every sequence, and skips nothing.
-fn can_win_in(game: Game, words: Int) -> Bool {
-  if game.outcome != :playing or words == 0 { return game.outcome == :won }
-  game.beach.words.any(word => can_win_in(game.after(word), words - 1))
-}
-
 test "no beach can be won in fewer listed words than par" {
   set_time_limit(120s)
   level = levels[each(0..levels.size)]
   expect not can_win_in(Game(level.beach), level.par - 1)
+}
+
+// A player may ask for a hint at any point: after a poor word, after a stumble, or within a word.
+data Detour { word: u8, letters: u8? }
+type Detours = List<Detour> where it.size <= 3
+
+fn can_finish_in(game: Game, words: Int) -> Bool {
+  words > 0 and game.beach.words.any(word => {
+    word.strip_prefix(game.typed) is some(rest) and can_win_in(game.after(rest), words - 1)
+  })
+}
+
+test "from any point in a game, no shorter plan is missed" (
+  beach: u8,
+  detours: Detours,
+  begun: Detour,
+) {
+  set_time_limit(120s)
+  var game = Game(levels[beach % 6].beach)
+  words = copy game.beach.words
+  for detour in detours {
+    game = game.after(words[detour.word % words.size].first_bytes(detour.letters else 255))
+  }
+
+  for letter in words[begun.word % words.size].first_bytes(begun.letters else 0).bytes {
+    game.type_letter(letter)
+  }
+
+  if game.outcome != :playing { return }
+  fewest = [1, 2, 3].first_where(count => can_finish_in(game, count))
+  expect solve(game, limit: 3)?.size == fewest
 }
 
 test "a plan completes the word that has been begun" {

@@ -27,6 +27,12 @@ const coasts: List<Coast> = [
 ]
 
 pub fn level_for(date: Date) -> Level {
+  // No day's beach is impossible, or asks for a par that can't be made.
+  claim result.par == 4
+  claim any plan: List<Text> {
+    plan.size == result.par and solver.wins(Game(result.beach), plan)
+  }
+
   var rng = random.new(date.day_number())
   coast = coasts[rng.below(coasts.size)]
   loop {

@@ -1,4 +1,5 @@
 import ./fox
+import ./helpers { can_win_in }
 import ./levels { levels }
 
 fn day(offset: Int) -> Date {
@@ -32,6 +33,12 @@ test "a year of tides are sound, all differ, and can be won in four words and no
   }
 
   expect seen.size == 365
+}
+
+// The solver chose these beaches, so it can't be the only judge of their par.
+test "no three words win any of a month's tides" {
+  set_time_limit(120s)
+  expect not can_win_in(Game(level_for(day(each(0..31))).beach), 3)
 }
 
 test "a date always has the same beach, even on a clock that's far out" {

@@ -1,0 +1,8 @@
+// What the tests of the rules share.
+import ./game { Game }
+
+// This tries every sequence, and skips nothing.
+pub fn can_win_in(game: Game, words: Int) -> Bool {
+  if game.outcome != :playing or words == 0 { return game.outcome == :won }
+  game.beach.words.any(word => can_win_in(game.after(word), words - 1))
+}
