@@ -7,13 +7,24 @@ import ./score { Chicks }
 pub data Progress { best: Map<Text, Chicks> = Map() }
 Progress is Json
 
-pub fn Progress.chicks(self, name: Str) -> Chicks { @best.get(name) else 0 }
+pub fn Progress.chicks(self, name: Str) -> Chicks {
+  claim result == if @best.has(name) { @best[name] } else { 0 }
+
+  @best.get(name) else 0
+}
 
 pub fn Progress.record(edit self, name: Str, chicks: Chicks) {
   claim @chicks(name) == max(chicks, (old self).chicks(name))
 
   // No result is ever lost or lowered.
   claim every other, best in old @best { @chicks(other) >= best }
+
+  // A win counts for its own beach alone, and a game that wasn't won leaves no mark.
+  claim every other: Text {
+    if other != name { @best.get(other) == (old @best).get(other) }
+  }
+
+  claim if chicks == 0 { identical(self, old self) }
 
   if chicks > @chicks(name) { @best[name] = chicks }
 }
