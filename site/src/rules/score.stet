@@ -27,3 +27,19 @@ pub proof fn chicks_are_earned(game: Game, par: Int, was_helped: Bool) {
       and not was_helped
       and (every turn in game.turns { turn.verdict == :listed }))
 }
+
+// The second and third chicks don't depend on each other. A win can have a stumble and still be
+// within par, where a stumble counts as a word like any other.
+pub proof fn each_feat_hatches_one(game: Game, par: Int, was_helped: Bool) {
+  spec earned = feats(game, par, was_helped)
+  spec is_won = game.outcome == :won
+  spec is_clean = every turn in game.turns { turn.verdict == :listed }
+  spec is_quick = game.turns.size <= par and not was_helped
+  claim (earned.chicks() == 1) == (is_won and not is_clean and not is_quick)
+  claim (earned.chicks() == 2) == (is_won and is_clean != is_quick)
+
+  // The ending ticks off each of these by name.
+  claim earned.is_saved == is_won
+  claim earned.is_flawless == (is_won and is_clean)
+  claim earned.is_within_par == (is_won and is_quick)
+}

@@ -1,5 +1,5 @@
 import test_tabs { BrowserTab, css, wait }
-import ../helpers { guess, open_game, spell, steps, turns, type_letters, typed }
+import ../helpers { guess, choose_beach, open_game, spell, steps, turns, type_letters, typed }
 
 with test_tabs
 
@@ -20,6 +20,39 @@ test "a stumble costs one chick, and the extra words cost another" {
   wait(2s)
   expect tab.is_visible("1 chick hatched!")
   expect feats_done(tab) == ["Done: Lead the fox into the dunes"]
+}
+
+test "a win with a stumble can still be within par, unless there was a hint" {
+  is_helped = each(false, true)
+  tab = open_game()
+  choose_beach(tab, "Twin Dunes")
+  if is_helped {
+    tab.click("Hint")
+    wait(200ms)
+  }
+
+  spell(tab, "STAM LIMBO STATUS")
+  wait(2s)
+  if is_helped {
+    expect tab.is_visible("1 chick hatched!")
+    expect feats_done(tab) == ["Done: Lead the fox into the dunes"]
+  } else {
+    expect tab.is_visible("2 chicks hatched!")
+    expect feats_done(tab)
+      == ["Done: Lead the fox into the dunes", "Done: Do it in 4 words, with no hint"]
+  }
+
+  tab.click("Beaches")
+  expect tab.attribute("Play Twin Dunes", "aria-description")
+    == if is_helped { "1 chick" } else { "2 chicks" }
+}
+
+test "a clean win over par misses only the chick for par" {
+  tab = open_game()
+  spell(tab, "CARPET CARPET PUFFIN WHISKER")
+  wait(2s)
+  expect tab.is_visible("2 chicks hatched!")
+  expect feats_done(tab) == ["Done: Lead the fox into the dunes", "Done: Give him no free moves"]
 }
 
 test "the rest of a fatal word doesn't start a new game, but a later Enter does" {
