@@ -1,5 +1,6 @@
 import icons { Icon }
 import widgets/toasts
+import ./current
 import ./rules/game { Letter }
 import ./session
 import ./sound
@@ -11,6 +12,14 @@ import ./views/mind { Mind, Turns }
 import ./views/spelling { Spelling }
 import ./views/stage { Stage }
 import ./views/words { Words }
+
+// Letters can't be taken back. Only Start over or the choice of a beach can drop a game that's
+// still being played, and no key, timer or other control can.
+claim never uses current.begin except [StartOver, beaches.Choice, current.move_on]
+
+// Only the player's keys move the fox, so a hint or a rehearsal never does.
+claim never uses current.type_letter except [press, Keyboard]
+claim never uses current.finish_word except [press, Keyboard]
 
 type OpenDialog = beaches | help
 
@@ -83,9 +92,13 @@ view Side() {
         <Icon name={icons.lightbulb}/>
         if session.ask_for_hint.running { "Thinking…" } else { "Hint" }
       </button>
-      <button on.click={session.start_over()}><Icon name={icons.rotate_ccw}/>"Start over"</button>
+      <StartOver/>
     </div>
   </div>
+}
+
+view StartOver() {
+  <button on.click={session.start_over()}><Icon name={icons.rotate_ccw}/>"Start over"</button>
 }
 
 fn press(event: KeyEvent) {

@@ -1,4 +1,4 @@
-import test_tabs { css, wait }
+import test_tabs { BrowserTab, css, wait }
 import ./helpers { guess, open_game, spell, steps, turns, type_letters, typed }
 
 with test_tabs
@@ -28,6 +28,53 @@ test "letters can't be taken back" {
   expect tab.is_visible("Letters can't be taken back.")
   wait(2s)
   expect tab.is_visible("Keep going.")
+}
+
+fn expect_still_at_car(tab: BrowserTab) {
+  expect typed(tab) == "CAR"
+    and guess(tab) == "CARP"
+    and steps(tab) == "6"
+    and turns(tab).is_empty()
+}
+
+test "no other key, control or passing event drops a letter or ends the word" {
+  set_time_limit(120s)
+  tab = open_game()
+  type_letters(tab, "CAR")
+  for key in ["escape", "ctrl+z", "meta+z", "ctrl+backspace", "shift+delete", "left", "home"] {
+    tab.press(key)
+    expect_still_at_car(tab)
+  }
+
+  controls = [
+    css("#scene"),
+    "Rehearse PUFFIN",
+    "Rehearse CARPET",
+    "Hint",
+    "Mute",
+    "Beaches",
+    "Close",
+    css("header button[aria-label='How to play']"),
+    "Back to the beach",
+  ]
+  for control in controls {
+    tab.click(control)
+    wait(200ms)
+    expect_still_at_car(tab)
+  }
+
+  tab.resize(700, 900)
+  tab.hide()
+  wait(10m)
+  tab.show()
+  expect_still_at_car(tab)
+
+  // A win in another tab changes which beach a visit would begin at.
+  spell(open_game(), "CARPET PUFFIN WHISKER")
+  wait(200ms)
+  expect_still_at_car(tab)
+  spell(tab, "PET")
+  expect turns(tab) == ["CARPET"]
 }
 
 test "an unfinished word and an unlisted one each give a free move" {

@@ -1,17 +1,14 @@
 // The game that's being played, and all that the player can do to it.
-import storage
-import ./rules/game { Game, Letter }
+import ./current
+import ./results
+import ./rules/game { Letter }
 import ./rules/hints { Hint }
 import ./rules/levels { Level }
-import ./rules/progress { Progress }
 import ./rules/score
 import ./sound
 
-live saved = storage.slot("progress", Progress {})
-pub live progress = @saved.value
-
-pub var level = @progress.opening_level()
-pub var game = Game(@level.beach)
+pub live level = current.level
+pub live game = current.game
 
 // This counts the games that have been started, so that the picture can tell a new one.
 pub var attempt = 0
@@ -46,7 +43,7 @@ pub fn type_letter(letter: Letter) {
   if @game.outcome != :playing { return }
   refuse_to_erase.stop()
   @rehearsed_word = none
-  @game.type_letter(letter)
+  current.type_letter(letter)
   sound.after_letter(@game)
 }
 
@@ -54,11 +51,11 @@ pub fn finish_word() {
   if @game.outcome != :playing or @game.typed.is_empty() { return }
   refuse_to_erase.stop()
   @hint = none
-  @game.finish_word()
+  current.finish_word()
   sound.after_word(@game)
 
-  (name, chicks) = (copy @level.name, @feats.chicks())
-  if chicks > 0 { @saved.change(it => it.record(name, chicks)) }
+  chicks = @feats.chicks()
+  if chicks > 0 { results.record(@level.name, chicks) }
 }
 
 // Backspace does nothing, and the page says so for as long as this runs.
@@ -78,13 +75,18 @@ pub action ask_for_hint() {
   @was_helped = true
 }
 
+pub fn start_over() { play(copy @level) }
+
 pub fn play(level: Level) {
-  @level = level
-  start_over()
+  current.begin(level)
+  start_attempt()
 }
 
-pub fn start_over() {
-  @game = Game(@level.beach)
+pub fn move_on(level: Level) {
+  if current.move_on(level) { start_attempt() }
+}
+
+fn start_attempt() {
   @attempt += 1
   ask_for_hint.stop()
   Window.focus("game")

@@ -39,6 +39,17 @@ pub type Game {
     distance(place_after(@beach.fox_start, @trail, i), step.to) <= 1
   }
 
+  // Whatever move is added later, it can't take letters back either.
+  claim every pub method { keeps_letters(old self, self) }
+
+// The letters that had been typed are still there, or else they've been played as a word.
+spec fn keeps_letters(before: Game, after: Game) -> Bool {
+  if after.turns == before.turns { return after.typed.starts_with(before.typed) }
+  after.turns.size > before.turns.size
+    and after.turns.starts_with(before.turns)
+    and after.turns[before.turns.size].word.starts_with(before.typed)
+}
+
 spec fn place_after(start: Cell, trail: [Step], steps: Int) -> Cell {
   require 0 <= steps <= trail.size
 

@@ -2,6 +2,7 @@
 import icons { Icon }
 import time
 import widgets/dialog
+import ../results
 import ../rules/levels { Level, levels }
 import ../rules/tides
 import ../session
@@ -14,7 +15,7 @@ pub view Beaches(on.close) {
   <dialog.Dialog class="beaches" aria-label="Beaches" on.close={on.close()}>
     <header>
       <h2>"Beaches"</h2>
-      <p class="total">"{session.progress.total()} of {3 * levels.size} chicks hatched"</p>
+      <p class="total">"{results.progress.total()} of {3 * levels.size} chicks hatched"</p>
       <button class="ghost icon" aria-label="Close" on.click={on.close()}>
         <Icon name={icons.x}/>
       </button>
@@ -31,7 +32,7 @@ pub view Beaches(on.close) {
 }
 
 view Choice(level: Level, title: Str, on.choose) {
-  chicks = session.progress.chicks(level.name)
+  chicks = results.progress.chicks(level.name)
   is_current = level.name == session.level.name
 
   <button

@@ -68,6 +68,13 @@ test "a look at the beaches in the middle of a word loses nothing" {
   expect turns(tab) == ["CARPET"]
 }
 
+test "choosing another beach in the middle of a word leaves its letters behind" {
+  tab = open_game()
+  type_letters(tab, "CAR")
+  choose_beach(tab, "Second Thoughts")
+  expect typed(tab) == "" and guess(tab) == "Your eggs" and steps(tab) == "4"
+}
+
 test "the last beach leads back to the list" {
   tab = open_game()
   choose_beach(tab, "The Old Fox")

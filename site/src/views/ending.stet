@@ -17,7 +17,7 @@ pub view Ending(on.browse) {
         </Feat>
       </ul>
       if session.level.next() is some(next) {
-        <button class="primary" autofocus on.click={session.play(next)}>"Next beach"</button>
+        <button class="primary" autofocus on.click={session.move_on(next)}>"Next beach"</button>
       } else {
         <button class="primary" autofocus on.click={on.browse()}>"Choose a beach"</button>
       }
@@ -31,7 +31,9 @@ pub view Ending(on.browse) {
           "Rehearse a word before you type it, to see how near the eggs it takes him."
         }
       </p>
-      <button class="primary" autofocus on.click={session.start_over()}>"Try again"</button>
+      <button class="primary" autofocus on.click={session.move_on(session.level)}>
+        "Try again"
+      </button>
     }
   </section>
 }

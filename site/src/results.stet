@@ -1,0 +1,9 @@
+// The player's best results, which are kept in the browser.
+import storage
+import ./rules/progress { Progress }
+import ./rules/score { Chicks }
+
+live saved = storage.slot("progress", Progress {})
+pub live progress = @saved.value
+
+pub fn record(take name: Text, chicks: Chicks) { @saved.change(it => it.record(name, chicks)) }
