@@ -1,5 +1,5 @@
 // What the page tests share.
-import test_tabs { BrowserTab, css, open_tab }
+import test_tabs { BrowserTab, TestColor, css, open_tab }
 
 // Few frames are enough for most tests, and make them much quicker.
 pub fn open_game() -> BrowserTab {
@@ -34,3 +34,25 @@ pub fn choose_beach(tab: BrowserTab, name: Str) {
 }
 
 pub fn beach_name(tab: BrowserTab) -> Text { tab.texts(css(".beach")).join("") }
+
+// The place is in the picture's units, of which there are 1,000 across.
+pub fn color_at(tab: BrowserTab, canvas: Str, x: F64, y: F64) -> TestColor {
+  scale = tab.bounding_box(css(canvas)).width / 1000.0
+  tab.color_at(css(canvas), x * scale, y * scale)
+}
+
+// Whether the scene has this color anywhere along a short level line.
+pub fn shows(tab: BrowserTab, color: TestColor, x: F64, y: F64, length: Int = 1) -> Bool {
+  for offset in 0..length {
+    found = color_at(tab, "#scene", x + F64(offset), y)
+    if found.a > 200
+        and (found.r - color.r).abs() + (found.g - color.g).abs() + (found.b - color.b).abs() < 12 {
+      return true
+    }
+  }
+
+  false
+}
+
+pub const teal = TestColor { r: 11, g: 122, b: 117 }
+pub const red = TestColor { r: 194, g: 55, b: 43 }

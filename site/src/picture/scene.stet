@@ -27,19 +27,22 @@ pub fn draw(pen: Pen, game: Game, motion: Motion, rehearsed: Str?, chicks: Int, 
   plover = motion.plover
   at(pen, plover.place, () => plover_figure.draw(pen, plover.pose, motion.time, plover.facing))
   draw_stones(pen, game, motion, text_size)
-  draw_fox(pen, game, motion, text_size)
+
+  retreat = motion.retreat()
+  fox = motion.fox_place(game).moved(motion.facing * retreat * 45.0, 0.0)
+  pen.global_alpha = min(1.0, 3.0 - retreat)
+  at(pen, fox, () => draw_fox(pen, game, motion))
   if rehearsed is some(word) { rehearsal.draw(pen, game, word, text_size) }
+
+  // His guess comes last, so that nothing covers it.
+  thought.draw(pen, game, fox, motion.facing, text_size)
+  pen.global_alpha = 1.0
 }
 
-fn draw_fox(pen: Pen, game: Game, motion: Motion, text_size: F64) {
-  retreat = motion.retreat()
-  place = motion.fox_place(game).moved(motion.facing * retreat * 45.0, 0.0)
-  stride = (motion.steps_shown + retreat).floor_mod(1.0)
+fn draw_fox(pen: Pen, game: Game, motion: Motion) {
+  stride = (motion.steps_shown + motion.retreat()).floor_mod(1.0)
   is_stalking = game.guess() is none and game.outcome != :won
-  pen.global_alpha = min(1.0, 3.0 - retreat)
-  at(pen, place, () => fox_figure.draw(pen, motion.time, stride, motion.facing, is_stalking))
-  thought.draw(pen, game, place, motion.facing, text_size)
-  pen.global_alpha = 1.0
+  fox_figure.draw(pen, motion.time, stride, motion.facing, is_stalking)
 }
 
 fn draw_stones(pen: Pen, game: Game, motion: Motion, text_size: F64) {

@@ -1,31 +1,11 @@
 // These read the canvas back. Each place is worked out by hand: a cell's center is at
 // (80 + 30 × column, 92 + 48 × row), and on the first beach the fox starts at (380, 380).
 import test_tabs { BrowserTab, TestColor, css, wait }
-import ../helpers { choose_beach, open_game, spell, type_letters }
+import ../helpers { choose_beach, color_at, open_game, red, shows, spell, teal, type_letters }
 
 with test_tabs
 
-fn color_at(tab: BrowserTab, canvas: Str, x: F64, y: F64) -> TestColor {
-  scale = tab.bounding_box(css(canvas)).width / 1000.0
-  tab.color_at(css(canvas), x * scale, y * scale)
-}
-
-// Whether the scene has this color anywhere along a short level line.
-fn shows(tab: BrowserTab, color: TestColor, x: F64, y: F64, length: Int = 1) -> Bool {
-  for offset in 0..length {
-    found = color_at(tab, "#scene", x + F64(offset), y)
-    if found.a > 200
-        and (found.r - color.r).abs() + (found.g - color.g).abs() + (found.b - color.b).abs() < 12 {
-      return true
-    }
-  }
-
-  false
-}
-
 const orange = TestColor { r: 226, g: 112, b: 42 }
-const teal = TestColor { r: 11, g: 122, b: 117 }
-const red = TestColor { r: 194, g: 55, b: 43 }
 
 fn is_fox_at(tab: BrowserTab, x: F64, y: F64) -> Bool { shows(tab, orange, x, y - 27.0) }
 
