@@ -20,4 +20,8 @@ pub fn Point.part_way_to(self, other: Point, part: F64) -> Point {
 }
 
 // Words are drawn larger on a small canvas, so that they can still be read on a phone.
-pub fn text_size(canvas_width: F64) -> F64 { (11_000.0 / canvas_width).clamp(21.0, 28.0) }
+pub fn text_size(canvas_width: F64) -> F64 {
+  claim if canvas_width >= 0.0 { 21.0 <= result <= 28.0 }
+
+  (11_000.0 / canvas_width).clamp(21.0, 28.0)
+}

@@ -18,3 +18,30 @@ test "he faces the nest at first, and then the way that he last ran" {
   for _ in 0..60 { motion.advance(game, 0.016) }
   expect motion.facing == 1.0
 }
+
+type Event = lure(word: u8, letters: u8) | enter | frame(milliseconds: u8)
+
+// The claims about his bubble, in bubble.stet, take these bounds for granted.
+test "in every frame he's within the grid, and faces no more than left or right" (
+  beach: u8,
+  events: List<Event>,
+) {
+  var game = Game(levels[beach % levels.size].beach)
+  var motion = Motion(game)
+  stones = copy game.beach.stones
+  for event in events {
+    match event {
+      :lure(word, letters) => for letter in stones[word % stones.size].word.first_bytes(
+        letters
+      ).bytes {
+        game.type_letter(letter)
+      }
+      :enter => game.finish_word()
+      :frame(milliseconds) => motion.advance(game, F64(milliseconds) / 1000.0)
+    }
+
+    fox = motion.fox_place(game)
+    expect 80.0 <= fox.x <= 920.0 and 92.0 <= fox.y <= 572.0 and -1.0 <= motion.facing <= 1.0
+    expect game.outcome == :won or motion.retreat() == 0.0
+  }
+}

@@ -14,6 +14,10 @@ import ./thought
 import ./tracks
 
 pub fn draw(pen: Pen, game: Game, motion: Motion, rehearsed: Str?, chicks: Int, text_size: F64) {
+  // Every frame has his guess, and no rehearsal is drawn over it.
+  claim thought.draw(game: game) called
+  claim before rehearsal.draw() { not thought.draw called }
+
   pen.clear_rect(0, 0, layout.width, layout.height)
   sea.draw(pen, motion.time)
   tracks.draw_paw_prints(pen, game, motion)

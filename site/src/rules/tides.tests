@@ -12,6 +12,9 @@ fn expect_sound(beach: Beach) {
   expect Set.of(beach.words).size == beach.words.size
   expect not beach.is_in_dunes(beach.fox_start) and not beach.is_in_dunes(beach.nest)
 
+  // His bubble is proved to hold 40 letters, with the question mark.
+  expect beach.stones.all(stone => stone.word.size < 40)
+
   // Every word is a trick: it starts like a stone, and is on none.
   for word in beach.words {
     expect word.bytes.all(byte => byte is 'A'..='Z')
