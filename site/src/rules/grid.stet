@@ -62,3 +62,16 @@ pub fn step_toward(from: Cell, goal: Cell) -> Cell {
 pub proof fn no_step_is_a_shortcut(from: Cell, to: Cell, goal: Cell) {
   claim if are_neighbors(from, to) { distance(to, goal) >= distance(from, goal) - 1 }
 }
+
+// The square of the straight line between two cells, in columns. A row is √3 columns high.
+spec fn squared_gap(a: Cell, b: Cell) -> Int {
+  (across, down) = (a.column - b.column, a.row - b.row)
+  across * across + 3 * down * down
+}
+
+// He runs straight: no other step would bring him nearer to his goal as the crow flies.
+pub proof fn no_step_is_more_direct(from: Cell, to: Cell, goal: Cell) {
+  claim if are_neighbors(from, to) {
+    squared_gap(step_toward(from, goal), goal) <= squared_gap(to, goal)
+  }
+}
