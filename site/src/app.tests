@@ -132,6 +132,19 @@ test "a hint lasts for one word, and costs the third chick until the next attemp
   expect tab.is_visible("3 chicks hatched!")
 }
 
+test "a hint that's still being thought of isn't charged to the next attempt" {
+  set_time_limit(120s)
+  tab = open_game()
+  tab.click("Hint")
+  expect tab.is_visible("Thinking…")
+  tab.click("Start over")
+  wait(200ms)
+  expect tab.count(css(".hint")) == 0
+  spell(tab, "CARPET PUFFIN WHISKER")
+  wait(2s)
+  expect tab.is_visible("3 chicks hatched!")
+}
+
 test "muting is remembered" {
   tab = open_game()
   expect tab.attribute("Mute", "aria-pressed") == "false"

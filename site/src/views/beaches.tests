@@ -39,6 +39,19 @@ test "the best result is kept over a worse one, a loss and a reload" {
   expect tab.is_visible("5 of 36 chicks hatched") and tab.count(css(".hatched")) == 5
 }
 
+test "nothing is saved until a game is won, and then only that beach" {
+  set_time_limit(120s)
+  tab = open_game()
+  spell(tab, "CARPET ZEBRAS")
+  expect steps(tab) == "0"
+  choose_beach(tab, "Second Thoughts")
+  spell(tab, "CARPET CARTON")
+  type_letters(tab, "CRATER")
+  expect tab.stored(:local, "progress") is none
+  tab.press("enter")
+  expect tab.stored(:local, "progress") == `{"best":{"Second Thoughts":3}}`
+}
+
 test "two tabs keep each other's wins" {
   set_time_limit(120s)
   (first, second) = (open_game(), open_game())
