@@ -38,25 +38,56 @@ him, that each beach shows a short list of words which can be reused, and how lo
 
 ## What's proved
 
-These hold for every beach and every order of keys, for the code in site/src/rules.
+**The game.** These hold for every beach and every order of keys, for the code in site/src/rules.
 
-- Rules 1 to 6, and the last sentence of rule 5 in its own right.
-- A step goes to a neighboring cell, on a shortest way to his goal, and never off the grid.
+- Rules 1 to 6. A stumble leaves him strictly nearer the nest than he was when the word began, and
+  than when it ended.
+- The free move is a walk from where he stood, with every step toward the nest. It never ends off
+  to one side of the nest or beyond it.
+- A step goes to a neighboring cell, on a shortest way to his goal, as directly as any step could,
+  and never off the grid. His trail has every step, from his start to where he stands.
 - He never leaves a stone while the letters still fit it.
 - Once a game is over, neither a letter nor Enter changes it.
-- Only a win hatches a chick, and only a clean win within par and with no hint hatches all three.
-- Recording a result never lowers or loses a best one.
+- Rule 8: just when a game hatches no chick, one, two or three, given its par and whether it had a
+  hint. A stumble counts as a word, so a win with one can still be within par.
+- Recording a result keeps the better of the old and the new, and changes no other beach's.
+
+**Looking ahead.** These take a beach's words to be in capitals, which is tested.
+
+- The game that the solver or a rehearsal foresees for a word is the one that typing it gives.
+- A hint's word begins a list of as many listed words as it says, which wins. If it says to give a
+  word up, he can still be led off afterward.
+- Every daily beach can be won in its par of four listed words. That one is found for every date
+  is only tested.
+
+**The page.** Claims about a page are experimental, and assume that Stet runs it as its model says.
+
+- Rule 3, for every handler and timer. Only Start over and the choice of a beach can drop a game
+  that's being played, and only the keyboard or the game's own keys can type a letter or end a word.
+  This rests on current.stet, the one file that can change the game. A function that's added there
+  isn't covered until it has a claim of its own.
+- Part of rule 7. Until he gives up, the bubble's words are his guess. Each frame of the scene draws
+  the bubble, after any rehearsal. Wherever he is on the grid, the place that's worked out for it is
+  above him and wholly inside the picture, for up to 40 letters. The proof stops at those words and
+  that place, and says nothing of the pixels.
 
 ## What's only tested
 
-- All that the page does with those rules: keys and taps, rule 7, saving, and the lists and figures.
-- The drawing. Tests read pixels back for the fox, his bubble and his line of sight, the stones'
-  lit and scratched letters, the dunes, a rehearsal and the eggs. The rest was checked by eye.
-- Which of two equally short steps he takes, the trail that the animation follows, and when a win
-  hatches one chick and when two.
-- The solver, and so the hints and the pars. Each of the twelve pars is checked by trying every
-  shorter list of words. A hint looks at most six words ahead.
-- The daily beaches. The solver checks each one as it's made, and a test tries a year of them.
+- The rest of rule 7. The bubble and the panel are read back on the top row, at the other three
+  edges, after swerves and scratches, and on a phone, and the bubble under a rehearsal. Pixels give
+  its place, color and length, but tell the letters apart only for SHEEP and SHELL. That the
+  animation keeps him on the grid is tested on generated games.
+- The rest of what the page does: which key makes which move, noting that a hint was taken, saving
+  a win and nothing else, and the lists and figures.
+- The rest of the drawing. Tests read pixels back for the fox, his line of sight, the stones' lit
+  and scratched letters, the dunes, a rehearsal and the eggs. What's left was checked by eye.
+- Which of two equally direct steps he takes.
+- That the solver misses no shorter plan, and so that par is the fewest words and that a hint to
+  start over is right. Trying every list of words checks that for the twelve pars, a month of daily
+  beaches, and plans of up to three words from the middle of a game. A hint looks at most six listed
+  words ahead, and never plans a later stumble.
+- That each of the twelve beaches can be won in par, and that they and a year of daily beaches are
+  well formed.
 
 The sounds run in the tests, but nobody has listened to them.
 
@@ -67,8 +98,10 @@ The sounds run in the tests, but nobody has listened to them.
 | rules/ | The game, with no vars or views. Start with fox.stet and game.stet |
 | picture/ | What's drawn on the canvas, and the motion by which it catches up with the game |
 | views/ | The parts of the page, each with its styles |
-| session.stet | The game that's being played, and what the player can do to it |
-| app.stet | The page, and its keys |
+| current.stet | The game that's being played, and the only code that can change it |
+| results.stet | The best results, which are saved |
+| session.stet | What the player can do: moves, hints, rehearsals and new games |
+| app.stet | The page, its keys, and the claims about its handlers |
 
 The page uses Stet's look, icons, dialogs and toasts. It leaves out widgets/shortcuts, since every
 letter is a move and not a command, and widgets/combobox, since a word is typed a letter at a time

@@ -1,4 +1,4 @@
-// The game that's being played, and all that the player can do to it.
+// All that the player can do to the game, and what the page keeps track of beside it.
 import ./current
 import ./results
 import ./rules/game { Letter }
