@@ -132,6 +132,28 @@ test "a hint lasts for one word, and costs the third chick until the next attemp
   expect tab.is_visible("3 chicks hatched!")
 }
 
+test "a hint stays while its word is being typed, and goes with a letter that rules it out" {
+  tab = open_game()
+  spell(tab, "CARPET PUFFIN")
+  tab.click("Hint")
+  wait(200ms)
+  type_letters(tab, "WHI")
+  expect tab.texts(css(".hint")) == ["WHISKER will finish the job."]
+  type_letters(tab, "Z")
+  expect tab.texts(css(".hint")) == []
+}
+
+test "a hint to give a word up goes once that would lose the game" {
+  tab = open_game()
+  spell(tab, "WHISKER")
+  type_letters(tab, "Z")
+  tab.click("Hint")
+  wait(200ms)
+  expect tab.has_text(css(".hint"), "There's still a way after that.")
+  type_letters(tab, "ZZZZ")
+  expect steps(tab) == "1" and tab.texts(css(".hint")) == []
+}
+
 test "a hint that's still being thought of isn't charged to the next attempt" {
   set_time_limit(120s)
   tab = open_game()
