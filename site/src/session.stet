@@ -2,7 +2,7 @@
 import ./current
 import ./results
 import ./rules/game { Letter }
-import ./rules/hints { Hint }
+import ./rules/hints { Answer }
 import ./rules/levels { Level }
 import ./rules/score
 import ./sound
@@ -14,7 +14,8 @@ pub live game = current.game
 pub var attempt = 0
 
 // A hint lasts until the end of the word that it's for.
-pub var hint: Hint? = none
+var answer: Answer? = none
+pub live hint = if @answer is some(answer) { answer.hint_for(@game) } else { none }
 var was_helped = false
 
 pub live feats = score.feats(@game, @level.par, @was_helped)
@@ -50,7 +51,7 @@ pub fn type_letter(letter: Letter) {
 pub fn finish_word() {
   if @game.outcome != :playing or @game.typed.is_empty() { return }
   refuse_to_erase.stop()
-  @hint = none
+  @answer = none
   current.finish_word()
   sound.after_word(@game)
 
@@ -71,7 +72,7 @@ pub action ask_for_hint() {
   // The search can take a moment, so the button first gets a frame in which to say so.
   await sleep(50ms)
   if @game.outcome != :playing { return }
-  @hint = hints.hint(@game)
+  @answer = Answer(@game)
   @was_helped = true
 }
 
@@ -91,6 +92,6 @@ fn start_attempt() {
   ask_for_hint.stop()
   Window.focus("game")
   @rehearsed_word = none
-  @hint = none
+  @answer = none
   @was_helped = false
 }

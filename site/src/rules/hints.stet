@@ -4,17 +4,41 @@ import ./solver { wins }
 
 pub type Hint = try_word(word: Text, words_to_go: Int) | give_up_word | start_over
 
-pub fn hint(game: Game) -> Hint {
-  // A player who takes the advice can go on to win.
-  claim if result is :try_word(word, words_to_go) {
-    any plan: List<Text> {
+// A player who takes the advice can go on to win, and is only told to start over if the solver
+// finds no way on.
+spec fn is_sound(hint: Hint, game: Game) -> Bool {
+  match hint {
+    :try_word(word, words_to_go) => any plan: List<Text> {
       plan.first() == word and plan.size == words_to_go and wins(game, plan)
     }
+    :give_up_word =>
+      not game.typed.is_empty() and (any plan: List<Text> { wins(with_enter(game), plan) })
+    :start_over => solver.solve(game) is none
+      and (game.typed.is_empty() or solver.solve(with_enter(game)) is none)
   }
+}
 
-  claim if result == :give_up_word {
-    not game.typed.is_empty() and (any plan: List<Text> { wins(with_enter(game), plan) })
-  }
+// A hint, with the game that it was worked out for. The hint is private, so the page can only get
+// it by saying which game it's to be shown beside.
+pub type Answer { asked_of: Game, hint: Hint }
+  claim is_sound(@hint, @asked_of)
+
+pub fn Answer.new(game: Game) -> Answer {
+  claim identical(result.asked_of, game)
+
+  Answer { asked_of: game, hint: hint(game) }
+}
+
+// The hint, if it still holds now that the game has come to this.
+pub fn Answer.hint_for(self, game: Game) -> Hint? {
+  claim if result is some(shown) { is_sound(shown, game) }
+  claim if identical(game, @asked_of) { result == @hint }
+
+  @hint
+}
+
+fn hint(game: Game) -> Hint {
+  claim is_sound(result, game)
 
   if solver.solve(game) is some(plan) { return :try_word(plan[0], plan.size) }
 
