@@ -13,7 +13,7 @@ pub live game = current.game
 // This counts the games that have been started, so that the picture can tell a new one.
 pub var attempt = 0
 
-// A hint lasts until the end of the word that it's for.
+// A hint lasts until the end of the word that it's for, or until a letter strays from it.
 var answer: Answer? = none
 pub live hint = if @answer is some(answer) { answer.hint_for(@game) } else { none }
 var was_helped = false

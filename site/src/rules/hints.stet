@@ -1,6 +1,6 @@
 // Advice for a player who's stuck.
 import ./game { Game, with_enter }
-import ./solver { wins }
+import ./solver { following, wins }
 
 pub type Hint = try_word(word: Text, words_to_go: Int) | give_up_word | start_over
 
@@ -34,7 +34,27 @@ pub fn Answer.hint_for(self, game: Game) -> Hint? {
   claim if result is some(shown) { is_sound(shown, game) }
   claim if identical(game, @asked_of) { result == @hint }
 
+  if game == @asked_of { return @hint }
+
+  // Letters of the hinted word change nothing, since it still ends just as it would have.
+  :try_word(word, _) = @hint else return none
+  if try game.completing(word) != try @asked_of.completing(word) { return none }
+  prove every plan: List<Text> {
+    if plan.first() == word { identical(following(game, plan), following(@asked_of, plan)) }
+  } by {
+    paths_that_meet_stay_together(game, @asked_of, word, plan)
+  }
+
   @hint
+}
+
+proof fn paths_that_meet_stay_together(one: Game, other: Game, word: Str, plan: [Text]) {
+  require one.completing(word) is not none, identical(other.completing(word), one.completing(word))
+  claim if plan.first() == word { identical(following(one, plan), following(other, plan)) }
+
+  if plan.size > 1 {
+    paths_that_meet_stay_together(one, other, word, plan[..plan.size - 1])
+  }
 }
 
 fn hint(game: Game) -> Hint {

@@ -1,3 +1,4 @@
+import ./game { with_letter }
 import ./levels { levels }
 
 test "following the hints wins every beach in par" {
@@ -18,4 +19,18 @@ test "a spoiled word is worth giving up only if the beach can still be won" {
   expect hint(game) == :give_up_word
   for _ in 0..4 { game.type_letter('Z') }
   expect hint(game) == :start_over
+}
+
+test "a hint stays for each letter of its word, and for no other letter" {
+  var game = Game(levels[each(0..6)].beach)
+  answer = Answer(game)
+  :try_word(word, _) = answer.hint else panic("there's no word to try")
+  for next in word.bytes {
+    for letter in "ABCDEFGHIJKLMNOPQRSTUVWXYZ".bytes {
+      expect answer.hint_for(with_letter(game, letter))
+        == if letter == next { answer.hint } else { none }
+    }
+
+    game.type_letter(next)
+  }
 }
