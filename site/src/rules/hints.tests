@@ -34,3 +34,16 @@ test "a hint stays for each letter of its word, and for no other letter" {
     game.type_letter(next)
   }
 }
+
+fn typing(take game: Game, letters: Str) -> Game {
+  var typed = game
+  for letter in letters.bytes { typed.type_letter(letter) }
+  typed
+}
+
+// After CARAT CARAT, The Old Fox takes seven more words, and CARAT can be the first.
+test "a listed word that leads to a win isn't to be given up" {
+  set_time_limit(120s)
+  game = typing(Game(levels[11].beach).after("CARAT").after("CARAT"), "CARAT")
+  expect hint(game) == :try_word("CARAT", 7)
+}
