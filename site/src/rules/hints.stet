@@ -1,27 +1,27 @@
 // Advice for a player who's stuck.
 import ./game { Game, with_enter }
-import ./solver { following, wins }
+import ./solver { following, longest_plan, solve, wins }
 
 pub type Hint = try_word(word: Text, words_to_go: Int) | give_up_word | start_over
 
 // A player who takes the advice can go on to win, and is only told to start over if the solver
 // finds no way on.
-spec fn is_sound(hint: Hint, game: Game) -> Bool {
+spec fn is_sound(hint: Hint, game: Game, limit: Int) -> Bool {
   match hint {
     :try_word(word, words_to_go) => any plan: List<Text> {
       plan.first() == word and plan.size == words_to_go and wins(game, plan)
     }
     :give_up_word =>
       not game.typed.is_empty() and (any plan: List<Text> { wins(with_enter(game), plan) })
-    :start_over => solver.solve(game) is none
-      and (game.typed.is_empty() or solver.solve(with_enter(game)) is none)
+    :start_over => solve(game, limit: limit) is none
+      and (game.typed.is_empty() or solve(with_enter(game), limit: limit) is none)
   }
 }
 
 // A hint, with the game that it was worked out for. The hint is private, so the page can only get
 // it by saying which game it's to be shown beside.
 pub type Answer { asked_of: Game, hint: Hint }
-  claim is_sound(@hint, @asked_of)
+  claim is_sound(@hint, @asked_of, longest_plan)
 
 pub fn Answer.new(game: Game) -> Answer {
   claim identical(result.asked_of, game)
@@ -31,7 +31,7 @@ pub fn Answer.new(game: Game) -> Answer {
 
 // The hint, if it still holds now that the game has come to this.
 pub fn Answer.hint_for(self, game: Game) -> Hint? {
-  claim if result is some(shown) { is_sound(shown, game) }
+  claim if result is some(shown) { is_sound(shown, game, longest_plan) }
   claim if identical(game, @asked_of) { result == @hint }
 
   if game == @asked_of { return @hint }
@@ -57,13 +57,16 @@ proof fn paths_that_meet_stay_together(one: Game, other: Game, word: Str, plan: 
   }
 }
 
-fn hint(game: Game) -> Hint {
-  claim is_sound(result, game)
+fn hint(game: Game, limit: Int = longest_plan) -> Hint {
+  claim is_sound(result, game, limit)
 
-  if solver.solve(game) is some(plan) { return :try_word(plan[0], plan.size) }
+  if solve(game, limit: limit) is some(plan) { return :try_word(plan[0], plan.size) }
 
   // If no word on the list will do, a stumble may still leave a way out.
-  if not game.typed.is_empty() and solver.solve(game.after("")) is not none { return :give_up_word }
+  if not game.typed.is_empty() and solve(game.after(""), limit: limit) is not none {
+    return :give_up_word
+  }
+
   :start_over
 }
 
@@ -72,6 +75,6 @@ pub fn Hint.advice(self) -> Text {
     :try_word(word, 1) => "{word} will finish the job."
     :try_word(word, words_to_go) => "Try {word}. You're {words_to_go} words from safety."
     :give_up_word => "Give this word up with Enter. There's still a way after that."
-    :start_over => "No {solver.longest_plan} words can lead him off from here. Try starting over."
+    :start_over => "No {longest_plan} words can lead him off from here. Try starting over."
   }
 }

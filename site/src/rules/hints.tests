@@ -1,4 +1,5 @@
 import ./game { with_letter }
+import ./helpers { can_finish_in, can_win_in }
 import ./levels { levels }
 
 test "following the hints wins every beach in par" {
@@ -46,4 +47,25 @@ test "a listed word that leads to a win isn't to be given up" {
   set_time_limit(120s)
   game = typing(Game(levels[11].beach).after("CARAT").after("CARAT"), "CARAT")
   expect hint(game) == :try_word("CARAT", 7)
+}
+
+// A short limit puts many games at its edge, and lets every list of words be tried.
+test "a hint never throws away a word or a game that could be won as soon without that" {
+  set_time_limit(120s)
+  (beach, limit) = (levels[each(0..6)].beach, each(1, 2))
+  for played in [""] + beach.words {
+    for word in beach.words {
+      for letters in 0..=word.size {
+        game = typing(Game(beach).after(played), word.first_bytes(letters))
+        if game.outcome != :playing { continue }
+        match hint(game, limit: limit) {
+          :try_word(_, words_to_go) =>
+            expect can_finish_in(game, words_to_go) and not can_finish_in(game, words_to_go - 1)
+          :give_up_word => expect not can_finish_in(game, limit + 1)
+          :start_over =>
+            expect not can_finish_in(game, limit) and not can_win_in(game.after(""), limit)
+        }
+      }
+    }
+  }
 }

@@ -1,4 +1,4 @@
-import ./helpers { can_win_in }
+import ./helpers { can_finish_in, can_win_in }
 import ./levels { levels }
 
 test "the plan for each beach wins it, in exactly par" {
@@ -20,12 +20,6 @@ test "no beach can be won in fewer listed words than par" {
 // A player may ask for a hint at any point: after a poor word, after a stumble, or within a word.
 data Detour { word: u8, letters: u8? }
 type Detours = List<Detour> where it.size <= 3
-
-fn can_finish_in(game: Game, words: Int) -> Bool {
-  words > 0 and game.beach.words.any(word => {
-    word.strip_prefix(game.typed) is some(rest) and can_win_in(game.after(rest), words - 1)
-  })
-}
 
 test "from any point in a game, no shorter plan is missed" (
   beach: u8,
