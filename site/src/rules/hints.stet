@@ -63,11 +63,11 @@ fn hint(game: Game, limit: Int = longest_plan) -> Hint {
   if solve(game, limit: limit) is some(plan) { return :try_word(plan[0], plan.size) }
 
   // If no word on the list will do, a stumble may still leave a way out.
-  if not game.typed.is_empty() and solve(game.after(""), limit: limit) is not none {
-    return :give_up_word
-  }
+  if game.typed.is_empty() or solve(game.after(""), limit: limit) is none { return :start_over }
 
-  :start_over
+  // That way takes one word more, counting the stumble, and so may a way without it.
+  if solve(game, limit: limit + 1) is some(plan) { return :try_word(plan[0], plan.size) }
+  :give_up_word
 }
 
 pub fn Hint.advice(self) -> Text {
