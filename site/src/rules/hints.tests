@@ -69,3 +69,10 @@ test "a hint never throws away a word or a game that could be won as soon withou
     }
   }
 }
+
+test "a hint to start over speaks only for the listed words, since a stumble may still win" {
+  game = Game(levels[4].beach).after("TURNIP")
+  expect game.after("SPARK").after("SPARE").after("TURBAN").outcome == :won
+  expect hint(game).advice()
+    == "No 6 words from your list can lead him off from here. Try starting over."
+}
