@@ -75,6 +75,7 @@ pub fn Hint.advice(self) -> Text {
     :try_word(word, 1) => "{word} will finish the job."
     :try_word(word, words_to_go) => "Try {word}. You're {words_to_go} words from safety."
     :give_up_word => "Give this word up with Enter. There's still a way after that."
-    :start_over => "No {longest_plan} words can lead him off from here. Try starting over."
+    :start_over =>
+      "No {longest_plan} words from your list can lead him off from here. Try starting over."
   }
 }
