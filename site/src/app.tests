@@ -116,6 +116,23 @@ test "Enter on a button presses the button, and doesn't end the word" {
   expect turns(tab) == ["CARPET"]
 }
 
+test "Enter gives a word up when a hint that was asked for by keyboard says so" {
+  tab = open_game()
+  spell(tab, "WHISKER")
+  type_letters(tab, "Z")
+  tab.focus("Hint")
+  tab.key_down("enter")
+  wait(200ms)
+  expect tab.has_text(css(".hint"), "Give this word up with Enter.")
+
+  // The Enter that pressed the button mustn't also end the word.
+  tab.key_repeat("enter")
+  tab.key_up("enter")
+  expect typed(tab) == "Z"
+  tab.press("enter")
+  expect turns(tab) == ["WHISKER", "Z unlisted: free move"]
+}
+
 test "a hint lasts for one word, and costs the third chick until the next attempt" {
   tab = open_game()
   spell(tab, "CARPET PUFFIN")
