@@ -133,6 +133,21 @@ test "Enter gives a word up when a hint that was asked for by keyboard says so" 
   expect turns(tab) == ["WHISKER", "Z unlisted: free move"]
 }
 
+test "wherever Tab leads, Escape or a click on the beach lets Enter end the word again" {
+  set_time_limit(180s)
+  uses_mouse = each(false, true)
+  tab = open_game()
+  for tabs in 1..=tab.count(css("button")) {
+    type_letters(tab, "CARPET")
+    for _ in 0..tabs { tab.press("tab") }
+    expect tab.count(css("button:focus")) == 1
+    if uses_mouse { tab.click(css("#scene")) } else { tab.press("escape") }
+    tab.press("enter")
+    expect turns(tab) == ["CARPET"]
+    tab.click("Start over")
+  }
+}
+
 test "a hint lasts for one word, and costs the third chick until the next attempt" {
   tab = open_game()
   spell(tab, "CARPET PUFFIN")
