@@ -36,7 +36,7 @@ view Page() {
     on.mousedown.prevent={}
   >
     <Header/>
-    <div class="stage">
+    <div class="stage" on.pointerdown={session.return_to_word()}>
       <Stage/>
       <Spelling/>
     </div>
@@ -110,7 +110,10 @@ fn press(event: KeyEvent) {
     // A letter can't be taken back, so a key that's held a little too long counts once.
     if not event.repeat { session.type_letter(letter) }
   } else if event.key is "Enter" | " " and event.target_is_self {
-    session.finish_word()
+    // An Enter that's still held from pressing Hint mustn't end the word too.
+    if not event.repeat { session.finish_word() }
+  } else if event.key == "Escape" {
+    session.return_to_word()
   } else if event.key is "Backspace" | "Delete" {
     session.refuse_to_erase()
   } else {

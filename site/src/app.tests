@@ -137,7 +137,7 @@ test "wherever Tab leads, Escape or a click on the beach lets Enter end the word
   set_time_limit(180s)
   uses_mouse = each(false, true)
   tab = open_game()
-  for tabs in 1..=tab.count(css("button")) {
+  for tabs in 1..=tab.texts(css("button")).size {
     type_letters(tab, "CARPET")
     for _ in 0..tabs { tab.press("tab") }
     expect tab.count(css("button:focus")) == 1

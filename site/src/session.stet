@@ -59,6 +59,11 @@ pub fn finish_word() {
   if chicks > 0 { results.record(@level.name, chicks) }
 }
 
+// While a button has the focus, Enter presses it. This lets Enter end the word again.
+pub fn return_to_word() {
+  if @game.outcome == :playing and not @game.typed.is_empty() { Window.focus("game") }
+}
+
 // Backspace does nothing, and the page says so for as long as this runs.
 pub action refuse_to_erase() {
   restart if running
@@ -74,6 +79,9 @@ pub action ask_for_hint() {
   if @game.outcome != :playing { return }
   @answer = Answer(@game)
   @was_helped = true
+
+  // The advice may be to press Enter, which would otherwise ask again.
+  return_to_word()
 }
 
 pub fn start_over() { play(copy @level) }

@@ -33,7 +33,10 @@ pub view Help(on.close) {
         "he wins back any ground that the word cost him, and one step more."
       </li>
     </ul>
-    <p>"You can use a word as often as you like."</p>
+    <p>
+      "You can use a word as often as you like. If you've tabbed to a button, Escape takes you back "
+      "to your word."
+    </p>
     <button class="primary" on.click={on.close()}>"Back to the beach"</button>
   </dialog.Dialog>
 }
