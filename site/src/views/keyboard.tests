@@ -36,3 +36,10 @@ test "the beach, the guess, the words and the keys are all on the screen at once
     expect box.y >= 0.0 and box.y + box.height <= F64(height) and not box.overlaps(keys)
   }
 }
+
+test "on a small phone on its side, reaching the keys doesn't scroll his guess away" {
+  tab = open_phone(568, 280)
+  choose_beach(tab, "Sherbet Sands")
+  for letter in ["S", "H", "E", "Z"] { tab.tap(css(".keyboard button", text: letter)) }
+  expect tab.bounding_box(css(".mind")).y >= 0.0 and tab.bounding_box(css(".stage")).y >= 0.0
+}
