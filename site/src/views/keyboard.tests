@@ -1,5 +1,5 @@
 import test_tabs { BrowserTab, css, open_blank_tab, wait }
-import ../helpers { choose_beach, guess, turns, typed }
+import ../helpers { choose_beach, guess, spell, turns, type_letters, typed }
 
 with test_tabs
 
@@ -42,4 +42,57 @@ test "on a small phone on its side, reaching the keys doesn't scroll his guess a
   choose_beach(tab, "Sherbet Sands")
   for letter in ["S", "H", "E", "Z"] { tab.tap(css(".keyboard button", text: letter)) }
   expect tab.bounding_box(css(".mind")).y >= 0.0 and tab.bounding_box(css(".stage")).y >= 0.0
+}
+
+fn is_on_screen(tab: BrowserTab, part: Str, height: Int) -> Bool {
+  box = tab.bounding_box(css(part))
+  box.y > -0.5 and box.y + box.height < F64(height) + 0.5
+}
+
+fn is_in_sight(tab: BrowserTab, part: Str, height: Int) -> Bool {
+  is_on_screen(tab, part, height)
+    and not tab.bounding_box(css(part)).overlaps(tab.bounding_box(css(".keyboard")))
+}
+
+// What goes wrong at the present size, with the page scrolled to its top and then to its end.
+fn layout_faults(tab: BrowserTab, height: Int) -> List<Text> {
+  var faults = List<Text>()
+  for part in [".mind", ".keyboard"] { tab.scroll_by(css(part), 0.0, -2000.0) }
+  if tab.overflows_horizontally(css("html")) { faults.push("too wide") }
+  if tab.overflows_horizontally(css(".mind")) { faults.push("panel too narrow") }
+  if not is_in_sight(tab, ".stage", height) { faults.push("beach hidden") }
+  if not is_in_sight(tab, ".mind", height) { faults.push("panel hidden") }
+
+  // When he's on the bottom row, his bubble reaches 498 down the picture's 730.
+  stage = tab.bounding_box(css(".stage"))
+  if tab.bounding_box(css(".spelling")).y < stage.y + stage.height * 498.0 / 730.0 {
+    faults.push("tiles too high")
+  }
+
+  for part in [".mind", ".keyboard"] { tab.scroll_by(css(part), 0.0, 2000.0) }
+  if not is_on_screen(tab, ".keyboard", height) { faults.push("keys hidden") }
+  if not is_in_sight(tab, ".mind", height) { faults.push("panel scrolled away") }
+  faults
+}
+
+// This is the fullest that the page gets: the longest list, many turns, and the longest prompt.
+test "on a screen of any shape, his guess and the keys are in sight together" {
+  set_time_limit(300s)
+  tab = open_phone(390, 780)
+  choose_beach(tab, "Sherbet Sands")
+  spell(tab, "PARADE HARPY HAMMOCK SHEET HAMLET PARRY HARPY SHELF HARPY")
+  type_letters(tab, "SHERBETS")
+  expect tab.is_visible("That's not on your list. Enter gives it up.")
+
+  var faults = List<Text>()
+  for width in [320, 375, 568, 667, 820, 1024] {
+    for height in [280, 331, 480, 520, 700, 900] {
+      // No phone is this small both ways.
+      if width < 568 and height < 480 { continue }
+      tab.resize(width, height)
+      for fault in layout_faults(tab, height) { faults.push("{width} by {height}: {fault}") }
+    }
+  }
+
+  expect faults.join(", ") == ""
 }
