@@ -67,18 +67,27 @@
   .tagline { display: none }
 }
 
-/* A phone on its side has the beach on the left, and the words and the keys on the right. */
-@media (max-height: 500px) and (orientation: landscape) {
+/* A phone on its side has the beach on the left, and the words and the keys on the right. The page
+   doesn't scroll, since that would take the fox out of sight. The words and the turns do. */
+@media (orientation: landscape) and ((max-height: 500px) or (max-width: 680px)) {
   .game {
-    --room-for-the-rest: 80px;
-    grid-template-columns: minmax(0, var(--beach-width)) minmax(320px, 420px);
-    grid-template-areas: "header header" "stage side" "stage keys" "turns keys";
-    grid-template-rows: auto auto 1fr auto;
+    --beach-width: calc((100dvh - 80px) * 1000 / 730);
+    grid-template-columns: minmax(0, var(--beach-width)) clamp(290px, 50vw, 420px);
+    grid-template-areas: "header header" "stage side" "stage keys";
+    grid-template-rows: auto minmax(0, 1fr) auto;
     gap: 4px 10px;
     padding: 4px 10px;
+    height: 100dvh;
   }
 
   .stage { align-self: start }
+  .side { overflow-y: auto }
+
+  /* A hint goes by its button, which the player may have scrolled down to. */
+  .tip.hint, .actions { order: 1 }
+
+  /* The turns take what's left below the beach, which is 73% as high as it's wide. */
+  .game > .turns { grid-area: stage; margin-top: calc(73% + 4px); overflow-y: auto }
 }
 
 @media (max-width: 820px) and (orientation: portrait) {
@@ -89,10 +98,13 @@
     gap: 5px;
     padding: 4px 6px 0;
   }
+
+  /* The beach leaves room for the header, his guess and the keys. */
+  .stage { width: min(100%, max(240px, (100dvh - 232px) * 1000 / 730)); justify-self: center }
 }
 
 @media (max-width: 820px), (max-height: 500px) {
-  .game h1 { font-size: 1.15rem }
+  .game h1 { font-size: min(1.15rem, 5.2vw) }
   .game > header { gap: 2px }
   .game :is(header, .actions) > button { min-height: 32px; height: 32px }
   .stage { border-radius: 10px }

@@ -28,3 +28,11 @@ button:active { translate: 0 2px }
   .keyboard { position: sticky; bottom: 0; padding: 5px 0 8px; background: var(--paper) }
   .keyboard.idle { display: none }
 }
+
+@media (max-height: 360px) and (orientation: landscape) {
+  button { height: 34px }
+}
+
+@media (max-height: 500px) and (orientation: landscape) {
+  .keyboard.idle { display: none }
+}

@@ -44,6 +44,23 @@ test "on a small phone on its side, reaching the keys doesn't scroll his guess a
   expect tab.bounding_box(css(".mind")).y >= 0.0 and tab.bounding_box(css(".stage")).y >= 0.0
 }
 
+test "on a phone on its side, a hint and the ending appear where they can be read" {
+  set_time_limit(120s)
+  tab = open_phone(667, 331)
+  tab.tap("Hint")
+  wait(200ms)
+  expect_below_panel(tab, ".hint")
+  spell(tab, "CARPET PUFFIN WHISKER")
+  wait(2s)
+  expect_below_panel(tab, ".ending")
+}
+
+fn expect_below_panel(tab: BrowserTab, part: Str) {
+  box = tab.bounding_box(css(part))
+  (panel, side) = (tab.bounding_box(css(".mind")), tab.bounding_box(css(".side")))
+  expect box.y >= panel.y + panel.height and box.y + box.height <= side.y + side.height
+}
+
 fn is_on_screen(tab: BrowserTab, part: Str, height: Int) -> Bool {
   box = tab.bounding_box(css(part))
   box.y > -0.5 and box.y + box.height < F64(height) + 0.5

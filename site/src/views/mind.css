@@ -1,6 +1,10 @@
 p { margin: 0 }
 
+/* His guess stays in sight when what's below it is scrolled. */
 .mind {
+  position: sticky;
+  top: 0;
+  z-index: 1;
   display: flex;
   justify-content: space-between;
   gap: 12px;
@@ -43,4 +47,8 @@ li small { font: 400 0.8rem var(--font-sans); color: inherit }
   .mind small { font-size: 0.72rem }
   .count { font-size: 0.8rem; line-height: 20px }
   li { padding: 0 6px; font-size: 0.8rem }
+
+  /* If the line is too long, the end of "steps from the nest" gives way. */
+  .mind .steps { min-width: 0 }
+  .steps small { overflow: hidden; text-overflow: ellipsis }
 }

@@ -1,3 +1,4 @@
+/* On a small beach the tiles and the prompt shrink too, so that they stay below his bubble. */
 .spelling {
   position: absolute;
   inset: auto 0 0;
@@ -23,7 +24,7 @@ p { margin: 0 }
   background: var(--panel);
   box-shadow: 0 0.14em 0 var(--danger), 0 0.25em 0.3em rgb(0 40 50 / 0.35);
   color: var(--danger);
-  font: 700 max(16px, 3.6cqw) / 1.45 var(--font-letters);
+  font: 700 clamp(3.6cqw, 16px, 4.8cqw) / 1.45 var(--font-letters);
   text-align: center;
 }
 
@@ -35,7 +36,7 @@ p { margin: 0 }
   border-radius: 1em;
   background: rgb(12 62 72 / 0.75);
   color: white;
-  font-size: max(12px, 1.8cqw);
+  font-size: clamp(1.8cqw, 12px, 4cqw);
 }
 
 .prompt:empty { display: none }
