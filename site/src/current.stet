@@ -31,6 +31,9 @@ pub fn move_on(level: Level) -> Bool {
   claim result == (old @game.outcome != :playing)
   claim if result { identical(@game, Game(level.beach)) } else { identical(@game, old @game) }
 
+  // A win is saved under the level's name, so the level has to change with the game.
+  claim @level == if result { level } else { old @level }
+
   if @game.outcome == :playing { return false }
   begin(level)
   true
