@@ -24,7 +24,7 @@ view Keys(letters: Str) {
   game = session.game
 
   for byte in letters.bytes {
-    letter = Letter.of(byte) else continue
+    letter = Letter.of(byte) else panic("the keys are capitals")
     continues_a_word = game.beach.words.any(word => word.starts_with("{game.typed}{Char(byte)}"))
     <button class="plain" class.useful={continues_a_word} on.click={session.type_letter(letter)}>
       "{Char(byte)}"
