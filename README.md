@@ -6,8 +6,9 @@ be four steps toward CARP before he sees his mistake. String such words together
 him in the dunes.
 
 Type a word from your list, and end it with Enter or Space. Point at a word, or tap it, to rehearse
-where it would take him. A phone gets keys of its own. There are twelve beaches, a new one each
-day, and hints. Your best results are kept in the browser, but a game in progress isn't.
+where it would take him. After tabbing to a button, Escape or a click on the beach takes you back to
+your word. A phone gets keys of its own. There are twelve beaches, a new one each day, and hints.
+Your best results are kept in the browser, but a game in progress isn't.
 
     stet run --watch    # serves it at http://127.0.0.1:8080
     stet prove          # proves the claims
@@ -15,6 +16,22 @@ day, and hints. Your best results are kept in the browser, but a game in progres
     stet release        # writes the site to site/dist
 
 It's written in Stet, whose pages are experimental. It has only been tried in Chromium.
+
+## Questions for the owner
+
+1. **Should a stumble ever help?** It always costs ground, but it can move him sideways or spoil a
+   stone, and a stone's own word, typed in full, leaves no scratch on that stone. So STAM, LIMBO,
+   STATUS wins Twin Dunes in three words against a par of four, and HARPY, SHERBET, SHELF, SHERRY
+   wins Sherbet Sands in four against five. Such a win hatches two chicks at most. The alternatives
+   are a harsher free move, or no chick for par after a stumble.
+2. **Should a hint look further?** It tries six listed words, and never plans a later stumble, so
+   it can suggest starting over when the game could still be won. After CARAT, CARAT on The Old
+   Fox, seven words win. A full search would be too slow for a button.
+3. **Should a reload keep the game?** Today it drops the letters and his record, as Start over
+   does. A phone that closes the tab does the same. The alternative is to save each key.
+4. **Should a hint still cost a chick after Start over?** Today it doesn't, so a player can follow
+   the hints, start over, and repeat them for three chicks. The alternative is to remember hints
+   for each beach.
 
 ## The rules
 
@@ -56,7 +73,8 @@ him, that each beach shows a short list of words which can be reused, and how lo
 
 - The game that the solver or a rehearsal foresees for a word is the one that typing it gives.
 - A hint's word begins a list of as many listed words as it says, which wins. If it says to give a
-  word up, he can still be led off afterward.
+  word up, he can still be led off afterward. It says to start over only if the solver finds no plan.
+- That's so for as long as the hint is offered, whatever has been typed since it was asked for.
 - Every daily beach can be won in its par of four listed words. That one is found for every date
   is only tested.
 
@@ -65,11 +83,11 @@ him, that each beach shows a short list of words which can be reused, and how lo
 - Rule 3, for every handler and timer. Only Start over and the choice of a beach can drop a game
   that's being played, and only the keyboard or the game's own keys can type a letter or end a word.
   This rests on current.stet, the one file that can change the game. A function that's added there
-  isn't covered until it has a claim of its own.
+  isn't covered until it has a claim of its own. A reload drops the game too.
 - Part of rule 7. Until he gives up, the bubble's words are his guess. Each frame of the scene draws
-  the bubble, after any rehearsal. Wherever he is on the grid, the place that's worked out for it is
-  above him and wholly inside the picture, for up to 40 letters. The proof stops at those words and
-  that place, and says nothing of the pixels.
+  the bubble, after any rehearsal, and passes it those words to write. Wherever he is on the grid,
+  the place that's worked out for it is above him and wholly inside the picture, for up to 40
+  letters. The proof stops at those words and that place, and says nothing of the pixels.
 
 ## What's only tested
 
@@ -77,15 +95,18 @@ him, that each beach shows a short list of words which can be reused, and how lo
   edges, after swerves and scratches, and on a phone, and the bubble under a rehearsal. Pixels give
   its place, color and length, but tell the letters apart only for SHEEP and SHELL. That the
   animation keeps him on the grid is tested on generated games.
-- The rest of what the page does: which key makes which move, noting that a hint was taken, saving
-  a win and nothing else, and the lists and figures.
+- That the panel stays in sight with the keys, and the tiles below his bubble, on 32 sizes of touch
+  screen from 320 by 480 and 568 by 280 up. The beach is in sight too until the page is scrolled.
+- The rest of what the page does: which key makes which move, getting back to a word from each
+  button, noting that a hint was taken, saving a win and nothing else, and the lists and figures.
+- That a hint stays while its word is typed, and goes with any other letter.
 - The rest of the drawing. Tests read pixels back for the fox, his line of sight, the stones' lit
   and scratched letters, the dunes, a rehearsal and the eggs. What's left was checked by eye.
 - Which of two equally direct steps he takes.
 - That the solver misses no shorter plan, and so that par is the fewest words and that a hint to
-  start over is right. Trying every list of words checks that for the twelve pars, a month of daily
-  beaches, and plans of up to three words from the middle of a game. A hint looks at most six listed
-  words ahead, and never plans a later stumble.
+  give up or start over is right. Trying every list of words checks that for the twelve pars, a
+  month of daily beaches, and plans and hints of up to three words from the middle of a game. A hint
+  looks six listed words ahead, or seven before it says to give a word up.
 - That each of the twelve beaches can be won in par, and that they and a year of daily beaches are
   well formed.
 
