@@ -8,7 +8,7 @@ him in the dunes.
 Type a word from your list, and end it with Enter or Space. Point at a word, or tap it, to rehearse
 where it would take him. After tabbing to a button, Escape or a click on the beach takes you back to
 your word. A phone gets keys of its own. There are twelve beaches, a new one each day, and hints.
-Your best results are kept in the browser, but a game in progress isn't.
+Your best results are kept in the browser, and so is the game that you're playing.
 
     stet run --watch    # serves it at http://127.0.0.1:8080
     stet prove          # proves the claims
@@ -16,22 +16,6 @@ Your best results are kept in the browser, but a game in progress isn't.
     stet release        # writes the site to site/dist
 
 It's written in Stet, whose pages are experimental. It has only been tried in Chromium.
-
-## Questions for the owner
-
-1. **Should a stumble ever help?** It always costs ground, but it can move him sideways or spoil a
-   stone, and a stone's own word, typed in full, leaves no scratch on that stone. So STAM, LIMBO,
-   STATUS wins Twin Dunes in three words against a par of four, and HARPY, SHERBET, SHELF, SHERRY
-   wins Sherbet Sands in four against five. Such a win hatches two chicks at most. The alternatives
-   are a harsher free move, or no chick for par after a stumble.
-2. **Should a hint look further?** It tries six listed words, and never plans a later stumble, so
-   it can suggest starting over when the game could still be won. After CARAT, CARAT on The Old
-   Fox, seven words win. A full search would be too slow for a button.
-3. **Should a reload keep the game?** Today it drops the letters and his record, as Start over
-   does. A phone that closes the tab does the same. The alternative is to save each key.
-4. **Should a hint still cost a chick after Start over?** Today it doesn't, so a player can follow
-   the hints, start over, and repeat them for three chicks. The alternative is to remember hints
-   for each beach.
 
 ## The rules
 
@@ -47,11 +31,32 @@ It's written in Stet, whose pages are experimental. It has only been tried in Ch
    that the word cost him, and one step more. So a stumble always leaves him nearer than he was.
 6. **You win** if he's in the dunes when a listed word ends, and lose as soon as he's at the nest.
 7. **His guess is always visible,** over his head and in the panel that counts his steps.
-8. **A win hatches a chick,** with another for no stumbles, and another for par with no hint. Par
-   is the fewest listed words that win without a stumble.
+8. **A win hatches a chick,** with another for no stumbles, and a third for par with no stumble and
+   no hint. So a win with a stumble hatches exactly one, even where the stumble was a shortcut. Par
+   is the fewest listed words that win without a stumble. A best result is never lowered.
+9. **A hint** looks six listed words ahead, and never plans a later stumble, so it can suggest
+   starting over when a longer way would still win. Start over forgives a hint.
+10. **A reload keeps the game,** and so does a later visit. It comes back exactly as it was left,
+    with no replay and no sound, and a hint that was taken still costs its chick. A beach that was
+    only chosen or started over comes back too, and a daily beach does under its own date. Once a
+    game is won or lost, no moment of it comes back, and a visit opens at the first beach that
+    hasn't been won.
 
-The brief left some of this open. It was our choice that he turns for the nest once no stone tempts
-him, that each beach shows a short list of words which can be reused, and how long a free move is.
+The brief left some of this open, and the owner has settled it: he turns for the nest once no stone
+tempts him, each beach shows a short list of words which can be reused, and a free move is as long
+as rule 5 says.
+
+### What's kept
+
+- **Only one game is kept, however many tabs are open.** It's the one in which you last typed, ended
+  a word, took a hint, started over or chose a beach, even the beach that you were already on. So a
+  reload can bring back another tab's game, and if that one is over, none comes back.
+- Opening a tab changes nothing that's kept. Nothing that's kept, and nothing that happens in
+  another tab, changes the game on your screen.
+- A kept game that's damaged, or names no beach, is ignored, and best results are untouched. Every
+  date has a beach, so a daily game comes back even if the clock has since gone back.
+- If the browser won't save, the game still plays. What was kept before is dropped, since it would
+  come back with letters missing or a hint forgiven.
 
 ## What's proved
 
