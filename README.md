@@ -71,7 +71,7 @@ as rule 5 says.
 - He never leaves a stone while the letters still fit it.
 - Once a game is over, neither a letter nor Enter changes it.
 - Rule 8: just when a game hatches no chick, one, two or three, given its par and whether it had a
-  hint. A stumble counts as a word, so a win with one can still be within par.
+  hint. A win with a stumble hatches exactly one.
 - Recording a result keeps the better of the old and the new, and changes no other beach's.
 
 **Looking ahead.** These take a beach's words to be in capitals, which is tested.

@@ -7,10 +7,11 @@ pub data Feats { is_saved: Bool, is_flawless: Bool, is_within_par: Bool }
 
 pub fn feats(game: Game, par: Int, was_helped: Bool) -> Feats {
   is_saved = game.outcome == :won
+  is_flawless = is_saved and game.stumbles() == 0
   Feats {
     is_saved,
-    is_flawless: is_saved and game.stumbles() == 0,
-    is_within_par: is_saved and game.turns.size <= par and not was_helped,
+    is_flawless,
+    is_within_par: is_flawless and game.turns.size <= par and not was_helped,
   }
 }
 
@@ -28,18 +29,24 @@ pub proof fn chicks_are_earned(game: Game, par: Int, was_helped: Bool) {
       and (every turn in game.turns { turn.verdict == :listed }))
 }
 
-// The second and third chicks don't depend on each other. A win can have a stumble and still be
-// within par, where a stumble counts as a word like any other.
+// A stumble is a penalty, so it earns no prize, however few words it lets the player win in.
+pub proof fn a_win_with_a_stumble_hatches_one(game: Game, par: Int, was_helped: Bool) {
+  claim if game.outcome == :won and (any turn in game.turns { turn.verdict != :listed }) {
+    feats(game, par, was_helped).chicks() == 1
+  }
+}
+
+// The third chick needs the second.
 pub proof fn each_feat_hatches_one(game: Game, par: Int, was_helped: Bool) {
   spec earned = feats(game, par, was_helped)
   spec is_won = game.outcome == :won
   spec is_clean = every turn in game.turns { turn.verdict == :listed }
   spec is_quick = game.turns.size <= par and not was_helped
-  claim (earned.chicks() == 1) == (is_won and not is_clean and not is_quick)
-  claim (earned.chicks() == 2) == (is_won and is_clean != is_quick)
+  claim (earned.chicks() == 1) == (is_won and not is_clean)
+  claim (earned.chicks() == 2) == (is_won and is_clean and not is_quick)
 
   // The ending ticks off each of these by name.
   claim earned.is_saved == is_won
   claim earned.is_flawless == (is_won and is_clean)
-  claim earned.is_within_par == (is_won and is_quick)
+  claim earned.is_within_par == (is_won and is_clean and is_quick)
 }

@@ -14,7 +14,7 @@ test "a clean win in par hatches all three chicks" {
   expect tab.is_visible("3 chicks hatched!") and feats_done(tab).size == 3
 }
 
-test "a stumble costs one chick, and the extra words cost another" {
+test "a win with a stumble, over par, hatches one chick" {
   tab = open_game()
   spell(tab, "WHISKER Z CARPET PUFFIN WHISKER WHISKER")
   wait(2s)
@@ -22,7 +22,8 @@ test "a stumble costs one chick, and the extra words cost another" {
   expect feats_done(tab) == ["Done: Lead the fox into the dunes"]
 }
 
-test "a win with a stumble can still be within par, unless there was a hint" {
+test "a win with a stumble hatches one chick, even in fewer words than par" {
+  set_time_limit(120s)
   is_helped = each(false, true)
   tab = open_game()
   choose_beach(tab, "Twin Dunes")
@@ -33,18 +34,37 @@ test "a win with a stumble can still be within par, unless there was a hint" {
 
   spell(tab, "STAM LIMBO STATUS")
   wait(2s)
-  if is_helped {
-    expect tab.is_visible("1 chick hatched!")
-    expect feats_done(tab) == ["Done: Lead the fox into the dunes"]
-  } else {
-    expect tab.is_visible("2 chicks hatched!")
-    expect feats_done(tab)
-      == ["Done: Lead the fox into the dunes", "Done: Do it in 4 words, with no hint"]
-  }
-
+  expect tab.is_visible("1 chick hatched!")
+  expect tab.texts(css(".ending li")) == [
+    "Done: Lead the fox into the dunes",
+    "Missed: Give him no free moves",
+    "Missed: Do it in 4 words, with no free move or hint",
+  ]
   tab.click("Beaches")
-  expect tab.attribute("Play Twin Dunes", "aria-description")
-    == if is_helped { "1 chick" } else { "2 chicks" }
+  expect tab.attribute("Play Twin Dunes", "aria-description") == "1 chick"
+  tab.click("Close")
+
+  tab.click("Start over")
+  spell(tab, "MUSTARD STAMPEDE LIMBO STATUS")
+  wait(2s)
+  expect tab.is_visible("3 chicks hatched!") and feats_done(tab).size == 3
+}
+
+test "two chicks that a stumble earned under the old rule are kept" {
+  set_time_limit(120s)
+  tab = open_game()
+  tab.store(:local, "progress", `{"best":{"Sherbet Sands":2}}`)
+  tab.reload()
+  choose_beach(tab, "Sherbet Sands")
+  spell(tab, "HARPY SHERBET SHELF SHERRY")
+  wait(2s)
+  expect tab.is_visible("1 chick hatched!")
+  expect tab.has_text(css(".ending"), "Do it in 5 words, with no free move or hint")
+  tab.click("Copy result")
+  expect test_tabs.becomes_true(2s, () => tab.is_visible("Copied."))
+  expect tab.copied() == "The Broken Wing Trick: Sherbet Sands\n🐣🥚🥚 4 words, par 5"
+  tab.click("Beaches")
+  expect tab.attribute("Play Sherbet Sands", "aria-description") == "2 chicks"
 }
 
 test "a clean win over par misses only the chick for par" {
