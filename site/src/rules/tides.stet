@@ -9,6 +9,7 @@ import ./grid { Cell, cell, distance, last_column, last_row }
 import ./levels { Level }
 import ./solver
 
+const name_prefix = "Tide of "
 const par = 4
 const families_on_a_beach = 3
 const stones_in_the_dunes = 2
@@ -39,10 +40,13 @@ pub fn level_for(date: Date) -> Level {
     beach = scatter(coast, edit rng) else continue
     if solver.solve(Game(beach), limit: par)?.size == par {
       tip = "The tide has left this beach for one day only. There'll be another tomorrow."
-      return Level { name: "Tide of {date}", tip, par, beach }
+      return Level { name: "{name_prefix}{date}", tip, par, beach }
     }
   }
 }
+
+// The date of the tide that has this name, if it's a tide's.
+pub fn date_in(name: Str) -> Date? { Date.parse(try name.strip_prefix(name_prefix)) }
 
 // This gives none if the stones leave each other no room.
 fn scatter(coast: Coast, edit rng: Rng) -> Beach? {
