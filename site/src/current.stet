@@ -1,29 +1,42 @@
 // The beach and the game that are on the screen. Only this file can change them, so each function
 // here claims just what it does to the game, and app.stet says which controls may lead to each.
+import ./kept
 import ./results
 import ./rules/game { Game, Letter, with_enter, with_letter }
 import ./rules/levels { Level }
+import ./rules/round { Round }
 
-pub var level = results.progress.opening_level()
-pub var game = Game(@level.beach)
+// What's kept is read just once, as the page opens.
+var round = kept.load() else Round(results.progress.opening_level())
+
+pub live level = @round.level
+pub live game = @round.game
+pub live was_helped = @round.was_helped
 
 pub fn type_letter(letter: Letter) {
   claim identical(@game, with_letter(old @game, letter)) and @level == old @level
 
-  @game.type_letter(letter)
+  @round.type_letter(letter)
+  keep()
 }
 
 pub fn finish_word() {
   claim identical(@game, with_enter(old @game)) and @level == old @level
 
-  @game.finish_word()
+  @round.finish_word()
+  keep()
+}
+
+pub fn note_hint() {
+  @round.note_hint()
+  keep()
 }
 
 pub fn begin(level: Level) {
   claim identical(@game, Game(level.beach)) and @level == level
 
-  @level = level
-  @game = Game(level.beach)
+  @round = Round(level)
+  keep()
 }
 
 // Begins a new game only if this one is over, and returns whether it did.
@@ -38,3 +51,6 @@ pub fn move_on(level: Level) -> Bool {
   begin(level)
   true
 }
+
+// Makes this the game that the next visit opens with, in place of any other tab's.
+pub fn keep() { kept.save(@round) }

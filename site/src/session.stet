@@ -16,9 +16,8 @@ pub var attempt = 0
 // A hint lasts until the end of the word that it's for, or until a letter strays from it.
 var answer: Answer? = none
 pub live hint = if @answer is some(answer) { answer.hint_for(@game) } else { none }
-var was_helped = false
 
-pub live feats = score.feats(@game, @level.par, @was_helped)
+pub live feats = score.feats(@game, @level.par, current.was_helped)
 
 pub var is_ending_shown = false
 
@@ -78,7 +77,7 @@ pub action ask_for_hint() {
   await sleep(50ms)
   if @game.outcome != :playing { return }
   @answer = Answer(@game)
-  @was_helped = true
+  current.note_hint()
 
   // The advice may be to press Enter, which would otherwise ask again.
   return_to_word()
@@ -86,7 +85,12 @@ pub action ask_for_hint() {
 
 pub fn start_over() { play(copy @level) }
 
-pub fn play(level: Level) {
+// Choosing the beach that's being played mustn't throw the game away.
+pub fn choose(level: Level) {
+  if level.name == @level.name and @game.outcome == :playing { current.keep() } else { play(level) }
+}
+
+fn play(level: Level) {
   current.begin(level)
   start_attempt()
 }
@@ -101,5 +105,4 @@ fn start_attempt() {
   Window.focus("game")
   @rehearsed_word = none
   @answer = none
-  @was_helped = false
 }

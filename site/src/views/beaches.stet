@@ -41,8 +41,7 @@ view Choice(level: Level, title: Str, on.choose) {
     aria-description={chicks.with_noun("chick", "chicks")}
     aria-current={if is_current { "true" } else { "false" }}
     on.click={
-      // Choosing the beach that's being played mustn't throw the game away.
-      if not is_current or session.game.outcome != :playing { session.play(level) }
+      session.choose(level)
       on.choose()
     }
   >
