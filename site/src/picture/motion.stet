@@ -17,12 +17,24 @@ pub data Motion {
   since_ending: F64 = 0.0,
 }
 
+// The picture starts with nothing to catch up on, so a game that was kept isn't replayed.
 pub fn Motion.new(game: Game) -> Motion {
   Motion {
-    facing: side(game.fox.column, game.beach.nest.column),
-    scratches: game.record.map(_ => 0.0),
+    steps_shown: F64(game.trail.size),
+    facing: resting_side(game),
+    scratches: game.record.map(memory => F64(memory.tricks)),
     plover: Plover(game),
   }
+}
+
+// He faces the way that he last ran, or the nest if he hasn't moved.
+fn resting_side(game: Game) -> F64 {
+  for steps in reverse 0..game.trail.size {
+    heading = heading_after(game, steps)
+    if heading != 0.0 { return heading.sign() }
+  }
+
+  side(game.fox.column, game.beach.nest.column)
 }
 
 fn side(from: Int, to: Int) -> F64 {
@@ -34,6 +46,11 @@ fn approach(value: F64, goal: F64, most: F64) -> F64 { value + (goal - value).cl
 // Where the fox stood after this many steps.
 pub fn place_after(game: Game, steps: Int) -> Point {
   center_of(if steps == 0 { game.beach.fox_start } else { game.trail[steps - 1].to })
+}
+
+// How far to the right his next step took him.
+fn heading_after(game: Game, steps: Int) -> F64 {
+  place_after(game, steps + 1).x - place_after(game, steps).x
 }
 
 pub fn Motion.whole_steps(self) -> Int { @steps_shown.floor().to_int_clamped() }
@@ -53,7 +70,7 @@ pub fn Motion.advance(edit self, game: Game, seconds: F64) {
   @steps_shown = min(steps, @steps_shown + pace * seconds)
 
   if @is_fox_running(game) {
-    heading = place_after(game, @whole_steps() + 1).x - place_after(game, @whole_steps()).x
+    heading = heading_after(game, @whole_steps())
     if heading != 0.0 { @facing = approach(@facing, heading.sign(), 16.0 * seconds) }
   } else if game.outcome == :won {
     @since_ending += seconds

@@ -19,6 +19,20 @@ test "he faces the nest at first, and then the way that he last ran" {
   expect motion.facing == 1.0
 }
 
+test "a game that has come back looks as it did once the picture had caught up" {
+  (word, letters) = each(("", "C"), ("CARPET", ""), ("CARPET", "PU"), ("WHISKER", "CARPE"))
+  var game = Game(levels[0].beach)
+  var watched = Motion(game)
+  game = game.after(word)
+  for letter in letters.bytes { game.type_letter(letter) }
+  for _ in 0..300 { watched.advance(game, 0.016) }
+
+  restored = Motion(game)
+  expect restored.steps_shown == watched.steps_shown and restored.facing == watched.facing
+  expect restored.scratches == watched.scratches
+  expect restored.plover.place.distance_to(watched.plover.place) < 0.01
+}
+
 type Event = lure(word: u8, letters: u8) | enter | frame(milliseconds: u8)
 
 // The claims about his bubble, in bubble.stet, take these bounds for granted.

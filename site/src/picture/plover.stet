@@ -7,7 +7,7 @@ pub data Plover { place: Point, facing: F64 = 1.0, pose: Pose = :standing }
 
 const lead = 100.0
 
-pub fn Plover.new(game: Game) -> Plover { Plover { place: beside_nest(game) } }
+pub fn Plover.new(game: Game) -> Plover { Plover { place: destination(game, center_of(game.fox)) } }
 
 pub fn Plover.advance(edit self, game: Game, fox: Point, seconds: F64) {
   goal = destination(game, fox)

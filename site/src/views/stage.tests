@@ -134,3 +134,23 @@ test "another beach has its own dunes" {
   sand = color_at(tab, "#ground", 650.0, 236.0)
   expect dune.g > dune.r and sand.r > sand.g > sand.b
 }
+
+// A replay would take him half a second to get there, and a scratch nearly as long to show.
+test "after a reload he's simply there, with his tracks and his scratches" {
+  tab = open_game()
+  spell(tab, "CARPET")
+  type_letters(tab, "PU")
+  wait(2s)
+  before = sample_of_sand(tab)
+  expect before.any(color => color.a > 0)
+  tab.reload()
+  wait(150ms)
+  expect is_fox_at(tab, 560.0, 284.0) and not is_fox_at(tab, 380.0, 380.0)
+  expect [839.0, 852.0].map(x => shows(tab, red, x, 302.0, length: 3)) == [true, false]
+  expect sample_of_sand(tab) == before
+}
+
+// These are the paw prints of his first step, from (380, 380) to (440, 380).
+fn sample_of_sand(tab: BrowserTab) -> List<TestColor> {
+  [(395.0, 375.0), (425.0, 385.0)].map(((x, y)) => color_at(tab, "#scene", x, y))
+}
