@@ -1,6 +1,7 @@
 import icons { Icon }
 import widgets/toasts
 import ./current
+import ./kept
 import ./rules/game { Letter }
 import ./session
 import ./sound
@@ -20,6 +21,19 @@ claim never uses current.begin except [StartOver, beaches.Choice, current.move_o
 // Only the player's keys move the fox, so a hint or a rehearsal never does.
 claim never uses current.type_letter except [press, Keyboard]
 claim never uses current.finish_word except [press, Keyboard]
+
+// Nothing that's kept, and so no other tab, can reach the game once the page is open.
+claim never uses kept.load except [current.round]
+
+// Only what the player does to a game changes what's kept, and opening a tab doesn't.
+claim never uses kept.save except [
+  press,
+  Keyboard,
+  session.ask_for_hint,
+  StartOver,
+  beaches.Choice,
+  current.move_on,
+]
 
 type OpenDialog = beaches | help
 

@@ -14,26 +14,36 @@ pub live game = @round.game
 pub live was_helped = @round.was_helped
 
 pub fn type_letter(letter: Letter) {
-  claim identical(@game, with_letter(old @game, letter)) and @level == old @level
+  claim identical(@round.game, with_letter(old @round.game, letter))
+  claim @round.level == old @round.level and @round.was_helped == old @round.was_helped
+  claim kept.save(round: @round) called
 
   @round.type_letter(letter)
   keep()
 }
 
 pub fn finish_word() {
-  claim identical(@game, with_enter(old @game)) and @level == old @level
+  claim identical(@round.game, with_enter(old @round.game))
+  claim @round.level == old @round.level and @round.was_helped == old @round.was_helped
+  claim kept.save(round: @round) called
 
   @round.finish_word()
   keep()
 }
 
 pub fn note_hint() {
+  claim identical(@round.game, old @round.game)
+  claim @round.level == old @round.level and @round.was_helped
+  claim kept.save(round: @round) called
+
   @round.note_hint()
   keep()
 }
 
 pub fn begin(level: Level) {
-  claim identical(@game, Game(level.beach)) and @level == level
+  claim identical(@round.game, Game(level.beach))
+  claim @round.level == level and not @round.was_helped
+  claim kept.save(round: @round) called
 
   @round = Round(level)
   keep()
@@ -41,16 +51,21 @@ pub fn begin(level: Level) {
 
 // Begins a new game only if this one is over, and returns whether it did.
 pub fn move_on(level: Level) -> Bool {
-  claim result == (old @game.outcome != :playing)
-  claim if result { identical(@game, Game(level.beach)) } else { identical(@game, old @game) }
+  claim result == (old @round.game.outcome != :playing)
 
   // A win is saved under the level's name, so the level has to change with the game.
-  claim @level == if result { level } else { old @level }
+  claim identical(@round, if result { Round(level) } else { old @round })
+  claim if result { kept.save(round: @round) called } else { kept.save never called }
 
-  if @game.outcome == :playing { return false }
+  if @round.game.outcome == :playing { return false }
   begin(level)
   true
 }
 
 // Makes this the game that the next visit opens with, in place of any other tab's.
-pub fn keep() { kept.save(@round) }
+pub fn keep() {
+  claim identical(@round, old @round)
+  claim kept.save(round: @round) called
+
+  kept.save(@round)
+}

@@ -201,7 +201,7 @@ pub fn with_enter(game: Game) -> Game {
 }
 
 // The game after the player has pressed each of these keys in turn.
-spec fn with_keys(game: Game, keys: [u8]) -> Game {
+pub spec fn with_keys(game: Game, keys: [u8]) -> Game {
   key = keys.last() else return game
   before = with_keys(game, keys[..keys.size - 1])
   if Letter.of(key) is some(letter) { with_letter(before, letter) } else { before }
