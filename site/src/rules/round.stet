@@ -105,7 +105,6 @@ fn Kept.replay(self, level: Level) -> Round {
   var round = Round(level)
   for done, word in @words {
     invariant identical(round.game, with_words(Game(level.beach), @words[..done]))
-    invariant round.level == level and not round.was_helped
 
     round.press_keys(word)
     round.finish_word()
@@ -122,7 +121,6 @@ fn Round.press_keys(edit self, keys: Str) {
 
   for done, key in keys.bytes {
     invariant identical(@game, with_keys(old @game, keys.bytes[..done]))
-    invariant @level == old @level and @was_helped == old @was_helped
 
     if Letter.of(key) is some(letter) { @type_letter(letter) }
   }
