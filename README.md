@@ -57,6 +57,8 @@ as rule 5 says.
   date has a beach, so a daily game comes back even if the clock has since gone back.
 - If the browser won't save, the game still plays. What was kept before is dropped, since it would
   come back with letters missing or a hint forgiven.
+- Each move is handed to the browser at once, but a browser that's killed outright can lose its last
+  minute of saves.
 
 ## What's proved
 
@@ -74,6 +76,14 @@ as rule 5 says.
   hint. A win with a stumble hatches exactly one.
 - Recording a result keeps the better of the old and the new, and changes no other beach's.
 
+**Keeping a game.**
+
+- The text that's written for an unfinished game reads back as that very game, with the same
+  letters, words, tracks, scratches and hint, so long as its beach is found by its name. Finding it
+  is only tested. A game that's over has no text.
+- No text, however damaged, reads as a game that's over, or as other moves than it lists. That's
+  checked on every read. Damage that happens to spell another legal game can't be noticed.
+
 **Looking ahead.** These take a beach's words to be in capitals, which is tested.
 
 - The game that the solver or a rehearsal foresees for a word is the one that typing it gives.
@@ -88,7 +98,11 @@ as rule 5 says.
 - Rule 3, for every handler and timer. Only Start over and the choice of a beach can drop a game
   that's being played, and only the keyboard or the game's own keys can type a letter or end a word.
   This rests on current.stet, the one file that can change the game. A function that's added there
-  isn't covered until it has a claim of its own. A reload drops the game too.
+  isn't covered until it has a claim of its own.
+- What's kept is read only as the page opens, so neither it nor another tab can change the game on
+  the screen. Only the keys, Hint, Start over and the choice of a beach can write it.
+- Each change to the game asks the browser to keep it as it now is, and that touches no best result.
+  Only a new game forgives a hint.
 - Part of rule 7. Until he gives up, the bubble's words are his guess. Each frame of the scene draws
   the bubble, after any rehearsal, and passes it those words to write. Wherever he is on the grid,
   the place that's worked out for it is above him and wholly inside the picture, for up to 40
@@ -104,6 +118,9 @@ as rule 5 says.
   screen from 320 by 480 and 568 by 280 up. The beach is in sight too until the page is scrolled.
 - The rest of what the page does: which key makes which move, getting back to a word from each
   button, noting that a hint was taken, saving a win and nothing else, and the lists and figures.
+- That the browser gives a kept game back: after a reload, on a later day, with three tabs, when
+  it's damaged and when storage is full. That the twelve beaches and five daily ones are found by
+  name, that a spare key keeps nothing, and that the picture shows a kept game with no replay.
 - That a hint stays while its word is typed, and goes with any other letter.
 - The rest of the drawing. Tests read pixels back for the fox, his line of sight, the stones' lit
   and scratched letters, the dunes, a rehearsal and the eggs. What's left was checked by eye.
@@ -125,6 +142,7 @@ The sounds run in the tests, but nobody has listened to them.
 | picture/ | What's drawn on the canvas, and the motion by which it catches up with the game |
 | views/ | The parts of the page, each with its styles |
 | current.stet | The game that's being played, and the only code that can change it |
+| kept.stet | Where that game is kept between visits. rules/round.stet has its text |
 | results.stet | The best results, which are saved |
 | session.stet | What the player can do: moves, hints, rehearsals and new games |
 | app.stet | The page, its keys, and the claims about its handlers |
