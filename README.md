@@ -60,6 +60,32 @@ as rule 5 says.
 - Each move is handed to the browser at once, but a browser that's killed outright can lose its last
   minute of saves.
 
+### Made beaches
+
+"Make a beach", in the list of beaches, opens a copy of the current beach as it was before any
+letter. The game waits, and nothing that's typed while making counts in it.
+
+11. **A beach is playable** when all of these hold, and only then can it be saved.
+    - It has 1 to 9 stones and 1 to 11 listed words, with no repeats, from those that the twelve
+      beaches and the tides use. It has 1 to 3 dunes, each reaching 1 to 4 steps from its center.
+    - Its name has 1 to 24 characters, once spaces at its ends are dropped.
+    - The nest and the fox are on different cells, outside the dunes, and at least three steps from
+      every stone.
+    - Stones in the same or neighboring rows are more than three cells apart sideways.
+    - Six listed words or fewer win it with no stumble.
+12. **Its par is true,** however it reached you: that many listed words win it without a stumble,
+    and no fewer do. After each change the maker shows the par or says what's wrong. It stays
+    responsive meanwhile, and never shows an earlier layout's par.
+13. **The same nest, fox, dunes, stones and words are one beach,** in any order. It has one best
+    result, and one entry in My beaches, under the name last saved. Different beaches may share a
+    name, and never share a result. Made beaches don't count toward the 36 chicks.
+14. **A link opens as exactly the beach that it was copied from,** and needs no server. Nothing
+    that's kept changes until Play, which saves the beach and chooses it. After either answer, a
+    reload doesn't ask again. A link that can't be read or played is refused, with a notice.
+15. **Making a beach, removing one or opening a link never takes back a letter.** Saving starts no
+    game, and if the browser won't save, the page says so and still gives the link. Removing asks
+    first, and leaves the beach's best result and any game on it alone.
+
 ## What's proved
 
 **The game.** These hold for every beach and every order of keys, for the code in site/src/rules.
