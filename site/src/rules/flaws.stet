@@ -1,12 +1,14 @@
 // What can keep a made beach from being playable.
 import ./grid { Cell, distance }
 import ./sketch { Sketch }
+import ./solver { longest_plan }
 import ./vocabulary
 
 pub const most_stones = 9
 pub const most_words = 11
 pub const most_dunes = 3
 pub const longest_reach = 4
+pub const longest_name = 24
 
 pub type Flaw =
   | stone_count
@@ -22,6 +24,8 @@ pub type Flaw =
   | near_nest(stone: Text)
   | near_fox(stone: Text)
   | crowded(stone: Text, other: Text)
+  | name_length
+  | no_win
 
 // The first thing that's wrong with a sketch, of those that can be seen without playing it.
 pub fn in_sketch(sketch: Sketch) -> Flaw? {
@@ -77,5 +81,7 @@ pub fn Flaw.message(self) -> Text {
     :near_nest(stone) => "{stone} has to be at least three steps from the nest."
     :near_fox(stone) => "{stone} has to be at least three steps from the fox."
     :crowded(stone, other) => "{stone} is too near {other}."
+    :name_length => "A beach needs a name of 1 to {longest_name} characters."
+    :no_win => "It can't be won in {longest_plan} listed words or fewer."
   }
 }

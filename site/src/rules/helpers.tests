@@ -1,5 +1,18 @@
 // What the tests of the rules share.
+import ./design { Design }
 import ./game { Game }
+import ./grid { cell }
+import ./levels { Level, levels }
+import ./ruling
+
+// A copy of First Flutter, with the fox this many cells to the right.
+pub fn flutter_design(name: Str, cells: Int) -> Design {
+  var design = Design { ..Design.of(levels[0]), name }
+  design.sketch.fox_start = cell(10 + 2 * cells, 6)
+  design
+}
+
+pub fn made(design: Design) -> Level { ruling.level_for(design) else panic("it isn't playable") }
 
 // This tries every sequence, and skips nothing.
 pub fn can_win_in(game: Game, words: Int) -> Bool {

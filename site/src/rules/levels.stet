@@ -2,8 +2,9 @@
 import ./beach { Beach, Dune, Stone }
 import ./grid { cell }
 
-// Par is the fewest listed words that can win the beach.
-pub data Level { name: Text, tip: Text, par: Int, beach: Beach }
+// Par is the fewest listed words that can win the beach. A level that a player has made comes from
+// ruling.stet.
+pub data Level { name: Text, tip: Text, par: Int, beach: Beach, is_made: Bool = false }
 
 fn stone(word: Str, column: Int, row: Int) -> Stone { Stone { word, cell: cell(column, row) } }
 
@@ -205,5 +206,5 @@ pub const levels: List<Level> = [
 ]
 
 pub fn Level.next(self) -> Level? {
-  levels.get((try levels.find_where(level => level.name == @name)) + 1)
+  levels.get((try levels.find_where(level => level == self)) + 1)
 }
