@@ -53,7 +53,7 @@ pub fn begin(level: Level) {
 pub fn move_on(level: Level) -> Bool {
   claim result == (old @round.game.outcome != :playing)
 
-  // A win is saved under the level's name, so the level has to change with the game.
+  // A win is saved under the level's key, so the level has to change with the game.
   claim identical(@round, if result { Round(level) } else { old @round })
   claim if result { kept.save(round: @round) called } else { kept.save never called }
 

@@ -6,4 +6,4 @@ import ./rules/score { Chicks }
 live saved = storage.slot("progress", Progress {})
 pub live progress = @saved.value
 
-pub fn record(take name: Text, chicks: Chicks) { @saved.change(it => it.record(name, chicks)) }
+pub fn record(take key: Text, chicks: Chicks) { @saved.change(it => it.record(key, chicks)) }

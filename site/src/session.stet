@@ -55,7 +55,7 @@ pub fn finish_word() {
   sound.after_word(@game)
 
   chicks = @feats.chicks()
-  if chicks > 0 { results.record(@level.name, chicks) }
+  if chicks > 0 { results.record(@level.key(), chicks) }
 }
 
 // While a button has the focus, Enter presses it. This lets Enter end the word again.
@@ -87,7 +87,11 @@ pub fn start_over() { play(copy @level) }
 
 // Choosing the beach that's being played mustn't throw the game away.
 pub fn choose(level: Level) {
-  if level.name == @level.name and @game.outcome == :playing { current.keep() } else { play(level) }
+  if level.key() == @level.key() and @game.outcome == :playing {
+    current.keep()
+  } else {
+    play(level)
+  }
 }
 
 fn play(level: Level) {

@@ -1,6 +1,8 @@
 // The twelve beaches, from the easiest to the hardest. A test checks each par against the solver.
+import json
 import ./beach { Beach, Dune, Stone }
 import ./grid { cell }
+import ./sketch { Sketch }
 
 // Par is the fewest listed words that can win the beach. A level that a player has made comes from
 // ruling.stet.
@@ -204,6 +206,12 @@ pub const levels: List<Level> = [
     },
   },
 ]
+
+// What tells one beach from another, and what its result is kept under. A made beach can have any
+// name, so it's known by what lies on it.
+pub fn Level.key(self) -> Text {
+  if @is_made { "made " + json.encode(Sketch.of(@beach)) } else { @name }
+}
 
 pub fn Level.next(self) -> Level? {
   levels.get((try levels.find_where(level => level == self)) + 1)

@@ -2,8 +2,10 @@
 // visits. That text holds only the player's moves, and reading it plays them again. So whatever it
 // says, what comes back is a game that the rules allow.
 import json { Json }
+import ./design { Design }
 import ./game { Game, Letter, entering, with_enter, with_keys, with_letter }
 import ./levels { Level, levels }
+import ./ruling
 import ./tides
 
 pub type Round {
@@ -64,7 +66,7 @@ Kept is Json { is_saved = true }
 
 fn Round.kept(self) -> Kept {
   words = @game.turns.map(turn => turn.word)
-  Kept { beach: @level.name, words, typed: @game.typed, was_helped: @was_helped }
+  Kept { beach: reference_to(@level), words, typed: @game.typed, was_helped: @was_helped }
 }
 
 // A game that's over isn't kept.
@@ -82,7 +84,7 @@ pub fn Round.from_text(text: Str) -> Round? {
   }
 
   kept = try json.try_decode<Kept>(text)
-  round = kept.replay(try level_named(kept.beach))
+  round = kept.replay(try level_at(kept.beach))
 
   // The game takes no notice of an empty word or of a key that isn't a capital, so a text that has
   // one doesn't match what it led to.
@@ -92,7 +94,7 @@ pub fn Round.from_text(text: Str) -> Round? {
 
 // No letter is lost or added, no scratch is healed and no hint is forgiven.
 pub proof fn comes_back_as_it_was_left(round: Round) {
-  require level_named(round.level.name) == round.level
+  require level_at(reference_to(round.level)) == round.level
   claim if round.to_text() returns some(text) {
     if Round.from_text(text) returns back { back == round }
   }
@@ -126,7 +128,13 @@ fn Round.press_keys(edit self, keys: Str) {
   }
 }
 
-fn level_named(name: Str) -> Level? {
-  if tides.date_in(name) is some(date) { return tides.level_for(date) }
-  levels.first_where(level => level.name == name)
+// A made beach is written out whole, so that its game doesn't depend on its being in My beaches.
+fn reference_to(level: Level) -> Text {
+  if level.is_made { Design.of(level).to_code() } else { level.name }
+}
+
+fn level_at(reference: Str) -> Level? {
+  if Design.from_code(reference) is some(design) { return ruling.level_for(design) }
+  if tides.date_in(reference) is some(date) { return tides.level_for(date) }
+  levels.first_where(level => level.name == reference)
 }

@@ -1,4 +1,5 @@
 import time { Date }
+import ./helpers { flutter_design, made }
 
 fn playing(level: Level, words: Str, typed: Str) -> Round {
   var round = Round(level)
@@ -32,6 +33,18 @@ test "a daily beach comes back, whatever its date" {
   level = tides.level_for(Date.of(year, month, day) else panic("no such day"))
   round = playing(level, "", level.beach.words[0][..1])
   expect read_back(round) == round
+}
+
+test "a made beach comes back as itself, whatever it's called" {
+  level = made(flutter_design(each("Head Start", "First Flutter", "Tide of 2027-03-01"), 1))
+  round = playing(level, "CARPET", "WH")
+  expect read_back(round) == round
+}
+
+test "a game on a made beach that isn't playable is ignored" {
+  (cells, is_playable) = each((0, true), (6, false))
+  text = carpet_pu.replace("First Flutter", flutter_design("Mine", cells).to_code())
+  expect (Round.from_text(text) is not none) == is_playable
 }
 
 test "a game that's won or lost isn't kept" {

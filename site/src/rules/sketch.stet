@@ -1,4 +1,5 @@
 // A beach as a player has laid it out, which may break any rule. flaws.stet says which.
+import json { Json }
 import ./beach { Beach, Dune, Stone }
 import ./grid { Cell }
 
@@ -9,6 +10,8 @@ pub data Sketch {
   stones: List<Stone>,
   words: List<Text>,
 }
+
+Sketch is Json
 
 pub fn Sketch.of(beach: Beach) -> Sketch {
   Beach { nest, fox_start, dunes, stones, words } = beach

@@ -32,8 +32,8 @@ pub view Beaches(on.close) {
 }
 
 view Choice(level: Level, title: Str, on.choose) {
-  chicks = results.progress.chicks(level.name)
-  is_current = level.name == session.level.name
+  chicks = results.progress.chicks(level.key())
+  is_current = level.key() == session.level.key()
 
   <button
     class="plain choice"
