@@ -1,4 +1,5 @@
 import icons { Icon }
+import widgets/dialog
 import widgets/toasts
 import ./current
 import ./kept
@@ -59,6 +60,7 @@ view Page() {
     <Keyboard/>
     if @open_dialog == :beaches { <Beaches on.close={@open_dialog = none}/> }
     if @open_dialog == :help { <Help on.close={@open_dialog = none}/> }
+    <dialog.ConfirmDialog/>
     <toasts.ToastList/>
   </main>
 }

@@ -1,5 +1,9 @@
 // What the page tests share.
-import test_tabs { BrowserTab, TestColor, css, open_tab }
+import json
+import test_tabs { BrowserTab, TestColor, css, open_tab, wait }
+import ./rules/design { Design }
+import ./rules/helpers { flutter_design }
+import ./rules/shelf { Shelf }
 
 // Few frames are enough for most tests, and make them much quicker.
 pub fn open_game() -> BrowserTab {
@@ -34,6 +38,49 @@ pub fn choose_beach(tab: BrowserTab, name: Str) {
 }
 
 pub fn beach_name(tab: BrowserTab) -> Text { tab.texts(css(".beach")).join("") }
+
+// The beach, the words played, the open word, his guess and his steps from the nest.
+pub fn scene(tab: BrowserTab) -> Text {
+  "{beach_name(tab)} [{turns(tab).join(", ")}] [{typed(tab)}] {guess(tab)} {steps(tab)}"
+}
+
+pub fn ending(tab: BrowserTab) -> Text {
+  wait(2s)
+  tab.texts(css(".ending h2")).join("")
+}
+
+pub fn head_start() -> Design { flutter_design("Head Start", 1) }
+
+pub fn open_with_saved(designs: [Design]) -> BrowserTab {
+  tab = open_game()
+  tab.store(:local, "beaches", json.encode(Shelf { designs }))
+  tab
+}
+
+// Opens the list, and waits for the pars of the made beaches.
+pub fn open_list(tab: BrowserTab) {
+  tab.click("Beaches")
+  wait(200ms)
+}
+
+// The first of My beaches is number 1.
+pub fn choose_made(tab: BrowserTab, number: Int) {
+  open_list(tab)
+  tab.click(css(".mine li:nth-child({number}) .choice"))
+}
+
+// Each entry of My beaches, with its chicks if it can be played.
+pub fn made_beaches(tab: BrowserTab) -> List<Text> {
+  open_list(tab)
+  var entries = tab.texts(css(".mine .choice"))
+  for i in 0..entries.size {
+    chicks = tab.attribute(css(".mine li:nth-child({i + 1}) .choice"), "aria-description")
+    entries[i].add(", {chicks else continue}")
+  }
+
+  tab.click("Close")
+  entries
+}
 
 // The place is in the picture's units, of which there are 1,000 across.
 pub fn color_at(tab: BrowserTab, canvas: Str, x: F64, y: F64) -> TestColor {

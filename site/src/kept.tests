@@ -1,7 +1,7 @@
 import test_tabs { BrowserTab, css, wait }
 import time
 import ./helpers {
-  beach_name, choose_beach, guess, open_game, spell, steps, turns, type_letters, typed,
+  beach_name, choose_beach, ending, open_game, scene, spell, steps, turns, type_letters, typed,
 }
 import ./rules/game { Game }
 import ./rules/solver
@@ -9,21 +9,11 @@ import ./rules/tides
 
 with test_tabs
 
-// The beach, the words played, the open word, his guess and his steps from the nest.
-fn scene(tab: BrowserTab) -> Text {
-  "{beach_name(tab)} [{turns(tab).join(", ")}] [{typed(tab)}] {guess(tab)} {steps(tab)}"
-}
-
 const first_visit = "First Flutter [] [] Your eggs 3"
 
 fn take_hint(tab: BrowserTab) {
   tab.click("Hint")
   wait(200ms)
-}
-
-fn ending(tab: BrowserTab) -> Text {
-  wait(2s)
-  tab.texts(css(".ending h2")).join("")
 }
 
 test "a reload keeps the words, the letters, his guess and his scratches" {

@@ -4,7 +4,7 @@ header { display: flex; flex-wrap: nowrap; align-items: center; gap: 12px; margi
 h2 { flex: none; margin: 0; font: 700 1.6rem / 1.2 var(--font-heading) }
 .total { flex: 1; margin: 0; color: var(--faint); font-size: 0.9rem; line-height: 1.2 }
 
-ol {
+ol, ul {
   display: grid;
   grid-template-columns: repeat(auto-fill, minmax(min(190px, 45%), 1fr));
   gap: 8px;
@@ -29,12 +29,20 @@ li { margin: 0 }
   text-align: start;
 }
 
-.choice:hover { border-color: var(--lure) }
+button.choice:hover { border-color: var(--lure) }
 .choice[aria-current="true"] { border-color: var(--lure); box-shadow: 0 0 0 1px var(--lure) }
-strong { grid-column: 1 / -1; font: 700 1.05rem / 1.25 var(--font-heading) }
+strong { grid-column: 1 / -1; font: 700 1.05rem / 1.25 var(--font-heading); overflow-wrap: anywhere }
 small { color: var(--faint) }
 .brood { display: flex; gap: 2px; color: #b3a283 }
 .brood :global(svg) { display: block; width: 20px; height: 20px }
 .hatched { color: var(--lure) }
 .tide { margin-bottom: 8px }
 .tide .choice { background: #dcefea }
+
+.mine { margin-top: 16px; outline: none }
+.mine header { justify-content: space-between; margin-bottom: 8px }
+h3 { margin: 0; font: 700 1.25rem / 1.2 var(--font-heading) }
+.mine p { margin: 0; color: var(--faint) }
+.mine ul { grid-template-columns: repeat(auto-fill, minmax(210px, 1fr)) }
+.mine li { display: grid; grid-template-rows: 1fr auto; gap: 2px }
+.tools { display: flex; flex-wrap: wrap; justify-content: space-between; gap: 2px }

@@ -2,7 +2,11 @@
 import icons { Icon }
 import time
 import widgets/dialog
+import widgets/toasts
+import ../judging { judging }
+import ../my_beaches
 import ../results
+import ../rules/design { Design }
 import ../rules/levels { Level, levels }
 import ../rules/tides
 import ../session
@@ -28,7 +32,52 @@ pub view Beaches(on.close) {
         <li><Choice level={level} title="{i + 1}. {level.name}" on.choose={on.close()}/></li>
       }
     </ol>
+    <section class="mine" tabindex="-1">
+      <header><h3>"My beaches"</h3></header>
+      if my_beaches.designs.is_empty() {
+        <p>"Beaches that you make, or that friends send you, are kept here."</p>
+      }
+      <ul>
+        for i, design in my_beaches.designs key i { <MadeBeach design={design} on.choose={on.close()}/> }
+      </ul>
+    </section>
   </dialog.Dialog>
+}
+
+view MadeBeach(design: Design, on.choose) {
+  live judged = judging(design)
+
+  <li>
+    match @judged.verdict {
+      :playable(level) => <Choice level={level} title={level.name} on.choose={on.choose()}/>
+      :flawed(flaw) => <NoChoice title={design.name} reason={flaw.message()}/>
+      :needs_survey(_) => <NoChoice title={design.name} reason="Working out par…"/>
+    }
+    <div class="tools">
+      <button class="ghost small" aria-label="Remove {design.name}" on.click={ask_to_remove(design)}>
+        <Icon name={icons.trash}/>
+        "Remove"
+      </button>
+    </div>
+  </li>
+}
+
+action ask_to_remove(design: Design) {
+  skip if running
+
+  is_sure = await dialog.confirm(
+    "Remove {design.name}?",
+    detail: "Your best result on it is kept, and so is any game that you're playing.",
+    accept: "Remove",
+    is_destructive: true,
+  )
+  if is_sure and not my_beaches.remove(design) {
+    toasts.show("This browser wouldn't save that, so the beach will be back.", kind: :error)
+  }
+}
+
+view NoChoice(title: Str, reason: Str) {
+  <div class="choice"><strong>{title}</strong><small>{reason}</small></div>
 }
 
 view Choice(level: Level, title: Str, on.choose) {

@@ -13,7 +13,7 @@ pub view Ending(on.browse) {
         <Feat is_done={feats.is_saved}>"Lead the fox into the dunes"</Feat>
         <Feat is_done={feats.is_flawless}>"Give him no free moves"</Feat>
         <Feat is_done={feats.is_within_par}>
-          "Do it in {session.level.par} words, with no free move or hint"
+          "Do it in {session.level.par.with_noun("word", "words")}, with no free move or hint"
         </Feat>
       </ul>
       if session.level.next() is some(next) {

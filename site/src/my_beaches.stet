@@ -1,0 +1,20 @@
+// The beaches that the player has made or been sent, which are kept in the browser.
+import storage
+import ./rules/design { Design }
+import ./rules/levels { Level }
+import ./rules/shelf { Shelf }
+
+live saved = storage.slot("beaches", Shelf {}, shows_notice: false)
+pub live designs = @saved.value.designs
+
+// These two return false if the browser won't save.
+pub fn save(level: Level) -> Bool {
+  design = Design.of(level)
+  @saved.change(it => it.save(design))
+  not @saved.has_failed
+}
+
+pub fn remove(take design: Design) -> Bool {
+  @saved.change(it => it.remove(design.sketch))
+  not @saved.has_failed
+}
