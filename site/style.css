@@ -55,6 +55,12 @@
 .actions { display: flex; gap: 8px }
 .actions button { flex: 1 }
 
+/* A small dialog about one beach. */
+.notice { display: grid; gap: 10px; width: min(380px, 100vw - 24px); background: var(--paper) }
+.notice > * { margin: 0; font-size: 1rem; overflow-wrap: anywhere }
+.notice h2 { font: 700 1.6rem / 1.2 var(--font-heading) }
+.notice > button { min-height: 40px }
+
 /* Buttons that would be gray take the color of the sand. */
 .game { --secondary: #f0e3c4 }
 .tip.hint { color: var(--lure); font-weight: 700 }

@@ -3,21 +3,26 @@ import widgets/dialog
 import widgets/toasts
 import ./current
 import ./kept
+import ./link
+import ./my_beaches
 import ./rules/game { Letter }
 import ./session
 import ./sound
 import ./views/beaches { Beaches }
+import ./views/copy_link { NotSaved }
 import ./views/ending { Ending }
 import ./views/help { Help }
 import ./views/keyboard { Keyboard }
 import ./views/mind { Mind, Turns }
+import ./views/offer { Offer }
 import ./views/spelling { Spelling }
 import ./views/stage { Stage }
 import ./views/words { Words }
 
 // Letters can't be taken back. Only Start over or the choice of a beach can drop a game that's
-// still being played, and no key, timer or other control can.
-claim never uses current.begin except [StartOver, beaches.Choice, current.move_on]
+// still being played, and no key, timer or other control can. A link's Play is such a choice,
+// and opening the link isn't.
+claim never uses current.begin except [StartOver, beaches.Choice, offer.Play, current.move_on]
 
 // Only the player's keys move the fox, so a hint or a rehearsal never does.
 claim never uses current.type_letter except [press, Keyboard]
@@ -33,6 +38,7 @@ claim never uses kept.save except [
   session.ask_for_hint,
   StartOver,
   beaches.Choice,
+  offer.Play,
   current.move_on,
 ]
 
@@ -60,6 +66,12 @@ view Page() {
     <Keyboard/>
     if @open_dialog == :beaches { <Beaches on.close={@open_dialog = none}/> }
     if @open_dialog == :help { <Help on.close={@open_dialog = none}/> }
+    if link.code is some(code) {
+      <Offer code={code} key={code} on.play={@open_dialog = none}/>
+    }
+    if my_beaches.unsaved is some(level) {
+      <NotSaved level={level} on.close={my_beaches.dismiss_unsaved()}/>
+    }
     <dialog.ConfirmDialog/>
     <toasts.ToastList/>
   </main>

@@ -69,6 +69,24 @@ pub fn choose_made(tab: BrowserTab, number: Int) {
   tab.click(css(".mine li:nth-child({number}) .choice"))
 }
 
+// A tab can only visit a path, so this leaves off the link's site.
+pub fn path_of(link: Str) -> Text {
+  (site, code) = link.cut_text("/#")
+  expect site.starts_with("http")
+  "/#{code else panic("{link} holds no beach")}"
+}
+
+pub fn copy_link(tab: BrowserTab, name: Str) -> Text {
+  tab.click("Copy link to {name}")
+  wait(200ms)
+  path_of(tab.copied() else panic("nothing was copied"))
+}
+
+pub fn open_link(tab: BrowserTab, link: Str) {
+  tab.visit(link)
+  wait(200ms)
+}
+
 // Each entry of My beaches, with its chicks if it can be played.
 pub fn made_beaches(tab: BrowserTab) -> List<Text> {
   open_list(tab)

@@ -10,6 +10,7 @@ import ../rules/design { Design }
 import ../rules/levels { Level, levels }
 import ../rules/tides
 import ../session
+import ./copy_link { CopyLink }
 
 fn today() -> time.Date { time.date(Clock.now() + 1m * Window.utc_offset_minutes()) }
 
@@ -38,7 +39,9 @@ pub view Beaches(on.close) {
         <p>"Beaches that you make, or that friends send you, are kept here."</p>
       }
       <ul>
-        for i, design in my_beaches.designs key i { <MadeBeach design={design} on.choose={on.close()}/> }
+        for i, design in my_beaches.designs key i {
+          <MadeBeach design={design} on.choose={on.close()}/>
+        }
       </ul>
     </section>
   </dialog.Dialog>
@@ -54,7 +57,12 @@ view MadeBeach(design: Design, on.choose) {
       :needs_survey(_) => <NoChoice title={design.name} reason="Working out par…"/>
     }
     <div class="tools">
-      <button class="ghost small" aria-label="Remove {design.name}" on.click={ask_to_remove(design)}>
+      if @judged.verdict is :playable(level) { <CopyLink level={level} class="ghost small"/> }
+      <button
+        class="ghost small"
+        aria-label="Remove {design.name}"
+        on.click={ask_to_remove(design)}
+      >
         <Icon name={icons.trash}/>
         "Remove"
       </button>

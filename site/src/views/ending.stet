@@ -1,6 +1,7 @@
 // How the game ended, and what to do next.
 import icons { Icon }
 import widgets/toasts
+import ../link
 import ../session
 
 pub view Ending(on.browse) {
@@ -53,7 +54,11 @@ fn copy_result() {
   (level, chicks) = (session.level, session.feats.chicks())
   brood = "🐣".repeat(chicks) + "🥚".repeat(3 - chicks)
   words = session.game.turns.size.with_noun("word", "words")
-  result = "The Broken Wing Trick: {level.name}\n{brood} {words}, par {level.par}"
+
+  // A name from a link that was written by hand could have a line break in it.
+  name = level.name.lines().join(" ")
+  var result = "The Broken Wing Trick: {name}\n{brood} {words}, par {level.par}"
+  if level.is_made { result.add("\n{link.to(level)}") }
   if await Clipboard.write(result) {
     toasts.show("Copied.", kind: :success)
   } else {

@@ -1,0 +1,153 @@
+import test_tabs { BrowserTab, css, open_tab, wait }
+import ./helpers {
+  beach_name, choose_beach, choose_made, copy_link, ending, head_start, made_beaches, open_game,
+  open_link, open_list, open_with_saved, path_of, scene, spell, type_letters,
+}
+import ./rules/helpers as rules { flutter_design }
+import ./rules/levels { levels }
+
+with test_tabs
+
+const once_bitten_mo = "Once Bitten [] [MO] MONK 5"
+
+fn open_friend() -> BrowserTab {
+  tab = open_tab("/", browser: "friend")
+  tab.set_frame_rate(10)
+  choose_beach(tab, "Once Bitten")
+  type_letters(tab, "MO")
+  tab
+}
+
+fn link_copied_from(design: Design) -> Text {
+  tab = open_with_saved([design])
+  open_list(tab)
+  link = copy_link(tab, design.name)
+  tab.close()
+  link
+}
+
+fn offered(tab: BrowserTab) -> List<Text> { tab.texts(css(".notice h2, .notice h2 + p")) }
+
+fn all_that_is_kept(tab: BrowserTab) -> List<Text?> {
+  tab.stored_keys(:local).map(key => tab.stored(:local, key))
+}
+
+test "a link changes nothing until Play, and a reload doesn't ask again" {
+  set_time_limit(180s)
+  link = link_copied_from(head_start())
+  tab = open_friend()
+  before = all_that_is_kept(tab)
+  open_link(tab, link)
+  expect offered(tab) == ["Head Start", "Par 2"]
+  type_letters(tab, "ZZ")
+  tab.click("Not now")
+  expect scene(tab) == once_bitten_mo and offered(tab).is_empty()
+  tab.reload()
+  expect scene(tab) == once_bitten_mo and tab.count(css(".notice")) == 0
+  expect made_beaches(tab).is_empty() and all_that_is_kept(tab) == before
+
+  open_link(tab, link)
+  tab.click("Play")
+  expect scene(tab) == "Head Start [] [] Your eggs 4"
+  tab.reload()
+  expect tab.count(css(".notice")) == 0 and made_beaches(tab) == ["Head Start Par 2, 0 chicks"]
+  spell(tab, "CARPET WHISKER")
+  expect ending(tab) == "3 chicks hatched!"
+  tab.click("Copy result")
+  wait(200ms)
+  result = tab.copied() else panic("nothing was copied")
+  [title, score, address] = result.lines() else panic("it isn't three lines")
+  expect title == "The Broken Wing Trick: Head Start" and score == "🐣🐣🐣 2 words, par 2"
+  expect path_of(address) == link
+}
+
+test "a link opens in a new tab too, where the keys can answer it" {
+  (key, expected) = each(
+    ("escape", "First Flutter [CARPET] [] Your eggs 5"),
+    ("enter", "Head Start [] [] Your eggs 4"),
+  )
+  type_letters(open_game(), "CARPET")
+  tab = open_tab("/#{head_start().to_code()}")
+  wait(200ms)
+  expect offered(tab) == ["Head Start", "Par 2"]
+  tab.press(key)
+  tab.press("enter")
+  expect scene(tab) == expected and tab.address() == "/"
+}
+
+test "a name comes through its link as plain text" {
+  name = "<b>Ré & 100%?</b> #1"
+  tab = open_friend()
+  open_link(tab, link_copied_from(flutter_design(name, 0)))
+  expect offered(tab) == [name, "Par 3"]
+  tab.click("Play")
+  expect beach_name(tab) == name and made_beaches(tab) == ["{name} Par 3, 0 chicks"]
+}
+
+test "a link that's cut off, or holds a beach that isn't playable, is refused" {
+  set_time_limit(120s)
+  whole = flutter_design("<b>Ré & 100%?</b> #1", 0).to_code()
+  var zebra = head_start()
+  zebra.sketch.stones[1].word = "ZEBRA"
+  var too_hard = Design.of(levels[11])
+  too_hard.sketch.words.retain(word => word != "CARAT")
+  tab = open_friend()
+  for (code, reason) in [
+    (Text(whole[..whole.size / 2]), "That link can't be read."),
+    (zebra.to_code(), "One of its stones isn't in this game."),
+    (too_hard.to_code(), "It can't be won in 6 listed words or fewer."),
+  ] {
+    open_link(tab, "/#{code}")
+    expect tab.has_text(css(".toasts"), reason) and tab.address() == "/"
+    expect scene(tab) == once_bitten_mo and made_beaches(tab).is_empty()
+  }
+}
+
+test "a bad link in a new tab says so, and opens the game that was kept" {
+  open_friend().close()
+  tab = open_tab("/#beach-oops", browser: "friend")
+  wait(200ms)
+  expect tab.has_text(css(".toasts"), "That link can't be read.") and scene(tab) == once_bitten_mo
+}
+
+test "a link brings back a beach that was removed, with its chicks" {
+  set_time_limit(120s)
+  tab = open_with_saved([head_start()])
+  choose_made(tab, 1)
+  spell(tab, "CARPET")
+  open_list(tab)
+  link = copy_link(tab, "Head Start")
+  tab.click("Remove Head Start")
+  tab.click(css(".confirm .danger"))
+  tab.reload()
+  expect scene(tab) == "Head Start [CARPET] [] Your eggs 6"
+  spell(tab, "WHISKER")
+  expect ending(tab) == "3 chicks hatched!" and made_beaches(tab).is_empty()
+  open_link(tab, link)
+  tab.click("Play")
+  expect made_beaches(tab) == ["Head Start Par 2, 3 chicks"]
+}
+
+test "Play takes back no letter of a game on the link's own beach" {
+  tab = open_with_saved([head_start()])
+  choose_made(tab, 1)
+  type_letters(tab, "CA")
+  open_link(tab, "/#{head_start().to_code()}")
+  tab.click("Play")
+  expect scene(tab) == "Head Start [] [CA] CARP 6"
+}
+
+test "if the browser won't save a link's beach, it says so, gives the link and plays on" {
+  link = "/#{head_start().to_code()}"
+  tab = open_game()
+  tab.set_storage_full(true)
+  open_link(tab, link)
+  tab.click("Play")
+  expect tab.is_visible("Not saved") and path_of(tab.value("Link to Head Start")) == link
+  tab.click("Close")
+  spell(tab, "CARPET")
+  expect scene(tab) == "Head Start [CARPET] [] Your eggs 6"
+  expect made_beaches(tab) == ["Head Start Par 2, 0 chicks"]
+  tab.reload()
+  expect made_beaches(tab).is_empty()
+}
