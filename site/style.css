@@ -3,6 +3,7 @@
 @palette { color: #0b7a75; gray: warm }
 
 :root {
+  color-scheme: light;
   --paper: #fbf4e4;
   --panel: #fffdf7;
   --edge: #e4d6b8;

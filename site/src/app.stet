@@ -13,6 +13,7 @@ import ./views/copy_link { NotSaved }
 import ./views/ending { Ending }
 import ./views/help { Help }
 import ./views/keyboard { Keyboard }
+import ./views/maker { Maker }
 import ./views/mind { Mind, Turns }
 import ./views/offer { Offer }
 import ./views/spelling { Spelling }
@@ -45,8 +46,26 @@ claim never uses kept.save except [
 type OpenDialog = beaches | help
 
 var open_dialog: OpenDialog? = none
+var is_making = false
 
 view Page() {
+  // The maker takes the game's place, so none of the game's keys or buttons can be reached from it.
+  if @is_making { <Maker original={session.level} on.close={show_game()}/> } else { <Playing/> }
+  if link.code is some(code) { <Offer code={code} key={code} on.play={show_game()}/> }
+  if my_beaches.unsaved is some(level) {
+    <NotSaved level={level} on.close={my_beaches.dismiss_unsaved()}/>
+  }
+  <dialog.ConfirmDialog/>
+  <toasts.ToastList/>
+}
+
+fn show_game() {
+  @is_making = false
+  @open_dialog = none
+  Window.focus("game")
+}
+
+view Playing() {
   // A click leaves the focus where it is. Otherwise the Enter that's meant to finish a word would
   // press the last button that was clicked.
   <main
@@ -64,16 +83,10 @@ view Page() {
     <Turns/>
     <Side/>
     <Keyboard/>
-    if @open_dialog == :beaches { <Beaches on.close={@open_dialog = none}/> }
+    if @open_dialog == :beaches {
+      <Beaches on.close={@open_dialog = none} on.make={@is_making = true}/>
+    }
     if @open_dialog == :help { <Help on.close={@open_dialog = none}/> }
-    if link.code is some(code) {
-      <Offer code={code} key={code} on.play={@open_dialog = none}/>
-    }
-    if my_beaches.unsaved is some(level) {
-      <NotSaved level={level} on.close={my_beaches.dismiss_unsaved()}/>
-    }
-    <dialog.ConfirmDialog/>
-    <toasts.ToastList/>
   </main>
 }
 

@@ -1,6 +1,6 @@
 // What the page tests share.
 import json
-import test_tabs { BrowserTab, TestColor, css, open_tab, wait }
+import test_tabs { BrowserTab, TestColor, css, open_blank_tab, open_tab, wait }
 import ./rules/design { Design }
 import ./rules/helpers { flutter_design }
 import ./rules/shelf { Shelf }
@@ -12,8 +12,21 @@ pub fn open_game() -> BrowserTab {
   tab
 }
 
+pub fn open_phone(width: Int, height: Int) -> BrowserTab {
+  tab = open_blank_tab()
+  tab.add_touch_screen()
+  tab.resize(width, height)
+  tab.visit("/")
+  tab.set_frame_rate(10)
+  tab
+}
+
 pub fn type_letters(tab: BrowserTab, letters: Str) {
   for letter in letters.lower_ascii().chars { tab.press("{letter}") }
+}
+
+pub fn press_keys(tab: BrowserTab, keys: Str) {
+  for key in keys.words() { tab.press(key) }
 }
 
 // Types each of these words, and presses Enter after it.
@@ -67,6 +80,17 @@ pub fn open_list(tab: BrowserTab) {
 pub fn choose_made(tab: BrowserTab, number: Int) {
   open_list(tab)
   tab.click(css(".mine li:nth-child({number}) .choice"))
+}
+
+pub fn open_maker(tab: BrowserTab) {
+  tab.click("Beaches")
+  tab.click("Make a beach")
+}
+
+// What the maker says of its beach, once it has had time to work that out.
+pub fn verdict(tab: BrowserTab) -> Text {
+  wait(200ms)
+  tab.texts(css(".verdict")).join("")
 }
 
 // A tab can only visit a path, so this leaves off the link's site.

@@ -1,22 +1,23 @@
 // The sand and the dunes, which are painted once for each beach.
 import browser
 import random { Rng }
-import ../rules/beach { Beach }
+import ../rules/beach { Dune }
 import ../rules/grid { Cell }
 import ./layout { Point, center_of, height, shoreline, width }
 import ./paint { Pen, at, line, oval, shadow, shape }
 
-pub fn draw(pen: Pen, beach: Beach) {
-  // The seed is fixed, so that the pebbles stay put when the window is resized.
-  var rng = random.new(beach.nest.column * 100 + beach.fox_start.column)
+// With the same seed, the pebbles stay put when it's drawn again.
+pub fn draw(pen: Pen, dunes: [Dune], seed: Int) {
+  var rng = random.new(seed)
   draw_sand(pen, edit rng)
   for _ in 0..26 { draw_flotsam(pen, edit rng) }
 
-  grass = grid.all_cells().filter(cell => beach.is_in_dunes(cell)).flat_map(cell => patches(cell))
+  in_dunes = grid.all_cells().filter(cell => dunes.any(dune => dune.covers(cell)))
+  grass = in_dunes.flat_map(cell => patches(cell))
   draw_dunes(pen, grass)
   for cell in grid.all_cells() {
     center = center_of(cell)
-    color = if beach.is_in_dunes(cell) { "rgb(52 84 36 / 0.35)" } else { "rgb(140 104 56 / 0.3)" }
+    color = if in_dunes.has(cell) { "rgb(52 84 36 / 0.35)" } else { "rgb(140 104 56 / 0.3)" }
     oval(pen, color, center.x, center.y, 3.4, 2.6)
   }
 

@@ -11,6 +11,11 @@ pub fn center_of(cell: Cell) -> Point {
   Point { x: 80.0 + 30.0 * F64(cell.column), y: 92.0 + 48.0 * F64(cell.row) }
 }
 
+pub fn nearest_cell(point: Point) -> Cell {
+  grid.all_cells().min_by(cell => center_of(cell).distance_to(point).to_int_clamped())
+    else panic("the grid has cells")
+}
+
 pub fn Point.moved(self, x: F64, y: F64) -> Point { Point { x: @x + x, y: @y + y } }
 
 pub fn Point.distance_to(self, other: Point) -> F64 { (other.x - @x).hypot(other.y - @y) }

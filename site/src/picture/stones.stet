@@ -6,7 +6,7 @@ import ./paint {
   Pen, at, cream, danger, ink, letter_pitch, line, lure, oval, set_font, shadow, shape,
 }
 
-fn half_width(stone: Stone, size: F64) -> F64 {
+pub fn half_width(stone: Stone, size: F64) -> F64 {
   (F64(stone.word.size) * letter_pitch + 1.4) * size / 2.0
 }
 

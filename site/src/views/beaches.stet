@@ -14,7 +14,7 @@ import ./copy_link { CopyLink }
 
 fn today() -> time.Date { time.date(Clock.now() + 1m * Window.utc_offset_minutes()) }
 
-pub view Beaches(on.close) {
+pub view Beaches(on.close, on.make) {
   var tide = tides.level_for(today())
 
   <dialog.Dialog class="beaches" aria-label="Beaches" on.close={on.close()}>
@@ -34,7 +34,10 @@ pub view Beaches(on.close) {
       }
     </ol>
     <section class="mine" tabindex="-1">
-      <header><h3>"My beaches"</h3></header>
+      <header>
+        <h3>"My beaches"</h3>
+        <button on.click={on.make()}><Icon name={icons.shovel}/>"Make a beach"</button>
+      </header>
       if my_beaches.designs.is_empty() {
         <p>"Beaches that you make, or that friends send you, are kept here."</p>
       }

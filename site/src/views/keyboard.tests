@@ -1,16 +1,7 @@
-import test_tabs { BrowserTab, css, open_blank_tab, wait }
-import ../helpers { choose_beach, guess, spell, turns, type_letters, typed }
+import test_tabs { BrowserTab, css, wait }
+import ../helpers { choose_beach, guess, open_phone, spell, turns, type_letters, typed }
 
 with test_tabs
-
-fn open_phone(width: Int, height: Int) -> BrowserTab {
-  tab = open_blank_tab()
-  tab.add_touch_screen()
-  tab.resize(width, height)
-  tab.visit("/")
-  tab.set_frame_rate(10)
-  tab
-}
 
 test "a word can be rehearsed and played by touch alone" {
   tab = open_phone(390, 780)

@@ -66,7 +66,7 @@ fn advance(edit motion: Motion, seconds: F64) {
 }
 
 // Gives the canvas a pixel for each of the screen's, and returns whether that changed it.
-fn fit_to_screen(canvas: HTMLCanvasElement) -> Bool {
+pub fn fit_to_screen(canvas: HTMLCanvasElement) -> Bool {
   pixels = (F64(canvas.client_width) * window.device_pixel_ratio).to_int_clamped(1, widest_canvas)
   if pixels == canvas.width and canvas.height == height_for(pixels) { return false }
   resize(canvas, pixels)
@@ -82,7 +82,9 @@ fn paint_scene(canvas: HTMLCanvasElement, motion: Motion) {
 fn paint_ground(pixels: Int) {
   canvas = document.element("canvas#ground")
   resize(canvas, pixels)
-  if pen_of(canvas) is some(pen) { ground.draw(pen, session.game.beach) }
+  pen = pen_of(canvas) else return
+  beach = session.game.beach
+  ground.draw(pen, beach.dunes, beach.nest.column * 100 + beach.fox_start.column)
 }
 
 fn resize(canvas: HTMLCanvasElement, pixels: Int) {
@@ -95,7 +97,7 @@ fn height_for(width: Int) -> Int {
 }
 
 // A pen that draws in the picture's units.
-fn pen_of(canvas: HTMLCanvasElement) -> Pen? {
+pub fn pen_of(canvas: HTMLCanvasElement) -> Pen? {
   pen = try canvas.get_context("2d")
   scale = F64(canvas.width) / layout.width
   pen.set_transform(scale, 0, 0, scale, 0, 0)

@@ -1,0 +1,56 @@
+// The screen on which a player makes a beach, from a copy of another.
+import icons { Icon }
+import ../judging { judging }
+import ../my_beaches
+import ../rules/design { Design }
+import ../rules/levels { Level }
+import ../rules/pieces { Piece }
+import ../rules/ruling { Ruling }
+import ./board { Board }
+import ./copy_link { CopyLink }
+
+pub view Maker(original: Level, on.close) {
+  var design = Design.of(original)
+  var chosen: Piece? = none
+  live judged = judging(@design)
+
+  <main class="maker light">
+    <header>
+      <h1 tabindex="-1" autofocus>"Make a beach"</h1>
+      <button on.click={on.close()}><Icon name={icons.arrow_left}/>"Back to the game"</button>
+    </header>
+    <Board sketch={edit @design.sketch} chosen={edit @chosen}/>
+    <div class="side">
+      <Verdict verdict={@judged.verdict}/>
+      <label>"Name" <input autocomplete="off" value={edit @design.name}/></label>
+      <Saving verdict={@judged.verdict}/>
+    </div>
+  </main>
+}
+
+view Verdict(verdict: Ruling) {
+  <p class="verdict" role="status" class.flawed={verdict is :flawed(_)}>
+    match verdict {
+      :playable(level) => <strong>"Par {level.par}"</strong>
+      :flawed(flaw) => "{flaw.message()}"
+      :needs_survey(_) => "Working out par…"
+    }
+  </p>
+}
+
+view Saving(verdict: Ruling) {
+  var saved: Level? = none
+
+  fn save() {
+    :playable(level) = verdict else return
+    @saved = if my_beaches.save(level) { level } else { none }
+  }
+
+  <div class="saving">
+    <button class="primary" disabled={verdict is not :playable(_)} on.click={save()}>"Save"</button>
+    if verdict is :playable(level) and @saved == level {
+      <CopyLink level={level}/>
+      <p role="alert">"Saved in My beaches."</p>
+    }
+  </div>
+}
