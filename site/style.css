@@ -16,7 +16,7 @@
   --font-letters: ui-monospace, Menlo, Consolas, "DejaVu Sans Mono", monospace;
 }
 
-:root, body, .game { background: var(--paper); color: var(--ink) }
+:root, body, .game, .maker { background: var(--paper); color: var(--ink) }
 
 /* The beach is as large as it can be while the whole game still fits in the window. */
 .game {
@@ -63,7 +63,7 @@
 .notice > button { min-height: 40px }
 
 /* Buttons that would be gray take the color of the sand. */
-.game { --secondary: #f0e3c4 }
+.game, .maker, dialog { --secondary: #f0e3c4 }
 .tip.hint { color: var(--lure); font-weight: 700 }
 
 @media (pointer: coarse) {

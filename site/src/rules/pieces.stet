@@ -49,6 +49,10 @@ pub fn move(edit sketch: Sketch, piece: Piece, to: Cell) {
   }
 }
 
+pub fn nudge(edit sketch: Sketch, piece: Piece, direction: Direction) {
+  move(edit sketch, piece, beside(place_of(sketch, piece), direction))
+}
+
 // The nest and the fox always stay.
 pub fn remove(edit sketch: Sketch, piece: Piece) {
   match piece {
@@ -91,7 +95,7 @@ fn place_for_new_piece(fits: fn(Cell) -> Bool) -> Cell {
 
 // The next cell in a direction, or the same one at the edge. No cell is straight above another, so
 // going up or down zigzags between two columns.
-pub fn beside(place: Cell, direction: Direction) -> Cell {
+fn beside(place: Cell, direction: Direction) -> Cell {
   zigzag = if place.row % 2 == 0 and place.column < last_column { 1 } else { -1 }
   (across, down) = match direction {
     :left => (-2, 0)

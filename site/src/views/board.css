@@ -1,4 +1,4 @@
-.board { user-select: none; -webkit-user-select: none }
+.board { outline: none; user-select: none; -webkit-user-select: none }
 canvas { pointer-events: none }
 
 .handle {
@@ -15,6 +15,12 @@ canvas { pointer-events: none }
 
 .handle:hover { box-shadow: 0 0 0 2px rgb(11 122 117 / 0.4) }
 .handle[aria-pressed="true"] { box-shadow: 0 0 0 2px var(--panel), 0 0 0 4px var(--lure) }
+
+/* Where the controls are beside the picture, it stays in sight as they scroll. */
+@media (orientation: landscape) {
+  .board { position: sticky; top: 8px }
+}
+
 .figure { z-index: 1 }
 
 .handle.pin {

@@ -5,7 +5,7 @@ import ../picture/still
 import ../picture/stones
 import ../rules/beach { Stone }
 import ../rules/grid { Cell }
-import ../rules/pieces { Direction, Piece, beside, pieces_of, place_of }
+import ../rules/pieces { Direction, Piece, pieces_of, place_of }
 import ../rules/sketch { Sketch }
 import ./stage { fit_to_screen, pen_of }
 
@@ -56,8 +56,17 @@ pub view Board(edit sketch: Sketch, edit chosen: Piece?) {
 
   fn press_key(piece: Piece, event: KeyEvent) {
     if event.ctrl or event.meta or event.alt { return }
-    direction = direction_of(event.key) else return
-    pieces.move(edit @sketch, piece, beside(place_of(@sketch, piece), direction))
+    @chosen = piece
+    match (event.key[..], piece) {
+      ("Delete" | "Backspace", :stone(_) | :dune(_)) if not event.repeat => {
+        pieces.remove(edit @sketch, piece)
+        @chosen = none
+      }
+      ("+" | "=", :dune(i)) => pieces.resize_dune(edit @sketch, i, 1)
+      ("-", :dune(i)) => pieces.resize_dune(edit @sketch, i, -1)
+      else => pieces.nudge(edit @sketch, piece, direction_of(event.key) else return)
+    }
+
     event.prevent_default()
   }
 
@@ -78,6 +87,7 @@ pub view Board(edit sketch: Sketch, edit chosen: Piece?) {
   <div
     class="stage board"
     role="group"
+    tabindex="-1"
     aria-label="The beach"
     on.mousedown={if event.target_is_self { event.prevent_default() }}
     on.pointerdown={press(event)}
@@ -90,6 +100,7 @@ pub view Board(edit sketch: Sketch, edit chosen: Piece?) {
       <Handle
         piece={piece}
         place={place_of(@sketch, piece)}
+        id={if @chosen == piece { "chosen" }}
         aria-pressed={@chosen == piece}
         on.pointerdown={press_piece(piece, event)}
         on.pointermove={}

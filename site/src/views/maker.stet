@@ -8,6 +8,7 @@ import ../rules/pieces { Piece }
 import ../rules/ruling { Ruling }
 import ./board { Board }
 import ./copy_link { CopyLink }
+import ./maker_tools { PieceTools, Supplies }
 
 pub view Maker(original: Level, on.close) {
   var design = Design.of(original)
@@ -22,6 +23,8 @@ pub view Maker(original: Level, on.close) {
     <Board sketch={edit @design.sketch} chosen={edit @chosen}/>
     <div class="side">
       <Verdict verdict={@judged.verdict}/>
+      <PieceTools sketch={edit @design.sketch} chosen={edit @chosen}/>
+      <Supplies sketch={edit @design.sketch} chosen={edit @chosen}/>
       <label>"Name" <input autocomplete="off" value={edit @design.name}/></label>
       <Saving verdict={@judged.verdict}/>
     </div>

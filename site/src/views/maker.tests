@@ -123,6 +123,10 @@ test "each change to First Flutter gives its par, or says what's wrong" {
     ("The fox", "right right right", "Par 1"),
     ("The fox", "right right right right right right", "The fox is in the dunes."),
     ("The nest", "up up right right", "The fox is on the nest."),
+    ("Dune 1", "-", "Par 3"),
+    ("Dune 1", "- -", "It can't be won in 6 listed words or fewer."),
+    ("Dune 1", "delete", "A beach needs 1 to 3 dunes."),
+    ("The fox", "delete - =", "Par 3"),
     ("Stone WHISK", "up", "WHISK is too near CARP."),
   ] {
     open_maker(tab)
