@@ -36,7 +36,8 @@
 .game > header { grid-area: header; display: flex; align-items: center; gap: 6px }
 .game h1 { margin: 0; font-size: 1.7rem; white-space: nowrap }
 .tagline { margin: 6px 12px 0; color: var(--faint); font: italic 1.05rem var(--font-heading) }
-.beach { margin-inline-start: auto }
+.beach { flex: 0 1 auto; min-width: 0; margin-inline-start: auto }
+.beach span { overflow: hidden; text-overflow: ellipsis; white-space: nowrap }
 
 .stage {
   grid-area: stage;

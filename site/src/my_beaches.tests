@@ -80,3 +80,23 @@ test "a saved beach that has been damaged can be removed, but not played" {
   ask_to_remove(tab, "Damaged", "Remove")
   expect made_beaches(tab) == ["Head Start Par 2, 0 chicks"]
 }
+
+test "the widest name doesn't push the header off the screen" {
+  tab = open_with_saved([flutter_design("W".repeat(24), 0)])
+  choose_made(tab, 1)
+  for width in [320, 570, 830, 1110] {
+    tab.resize(width, 800)
+    expect not tab.overflows_horizontally(css("html"))
+  }
+}
+
+test "keys don't reach the fox from the list, once the beach that had the focus is removed" {
+  tab = open_with_saved([head_start()])
+  open_list(tab)
+  tab.press_in("Remove Head Start", "enter")
+  type_letters(tab, "Z")
+  tab.press_in(css(".confirm .danger"), "enter")
+  type_letters(tab, "Z")
+  tab.click("Close")
+  expect scene(tab) == "First Flutter [] [] Your eggs 3" and made_beaches(tab).is_empty()
+}

@@ -31,7 +31,13 @@ pub view CopyLink(level: Level, shows_link: Bool = false, ...button) {
 view LinkField(level: Level) {
   var address = link.to(level)
 
-  <input class="address" readonly aria-label="Link to {level.name}" value={@address}/>
+  // The game's screen keeps a click from moving the focus, and this field needs it.
+  <input
+    readonly
+    aria-label="Link to {level.name}"
+    value={@address}
+    on.mousedown={event.stop_propagation()}
+  />
 }
 
 pub view NotSaved(level: Level, on.close) {
