@@ -1,13 +1,20 @@
 // The beach and the game that are on the screen. Only this file can change them, so each function
 // here claims just what it does to the game, and app.stet says which controls may lead to each.
 import ./kept
+import ./my_beaches
 import ./results
+import ./rules/design { Design }
 import ./rules/game { Game, Letter, with_enter, with_letter }
 import ./rules/levels { Level }
 import ./rules/round { Round }
 
 // What's kept is read just once, as the page opens.
-var round = kept.load() else Round(results.progress.opening_level())
+var round = under_saved_name(kept.load() else Round(results.progress.opening_level()))
+
+fn under_saved_name(take opening: Round) -> Round {
+  for design in my_beaches.designs { opening.rename(design) }
+  opening
+}
 
 pub live level = @round.level
 pub live game = @round.game
@@ -38,6 +45,14 @@ pub fn note_hint() {
 
   @round.note_hint()
   keep()
+}
+
+// This keeps nothing, since the game that's kept may be another tab's.
+pub fn rename(design: Design) {
+  claim identical(@round.game, old @round.game) and @round.was_helped == old @round.was_helped
+  claim @round.level == Level { ..old @round.level, name: @round.level.name }
+
+  @round.rename(design)
 }
 
 pub fn begin(level: Level) {

@@ -1,7 +1,7 @@
 import test_tabs { BrowserTab, css }
 import ./helpers {
-  choose_made, ending, head_start, made_beaches, open_list, open_with_saved, scene, spell,
-  type_letters,
+  choose_made, ending, head_start, made_beaches, open_list, open_maker, open_with_saved, scene,
+  spell, type_letters,
 }
 import ./rules/helpers as rules { flutter_design }
 
@@ -99,4 +99,17 @@ test "keys don't reach the fox from the list, once the beach that had the focus 
   type_letters(tab, "Z")
   tab.click("Close")
   expect scene(tab) == "First Flutter [] [] Your eggs 3" and made_beaches(tab).is_empty()
+}
+
+test "a game on a beach that's renamed carries on under the new name" {
+  tab = open_with_saved([head_start()])
+  choose_made(tab, 1)
+  type_letters(tab, "CA")
+  open_maker(tab)
+  tab.type("Name", "Flying Start")
+  tab.click("Save")
+  tab.click("Back to the game")
+  expect scene(tab) == "Flying Start [] [CA] CARP 6"
+  tab.reload()
+  expect scene(tab) == "Flying Start [] [CA] CARP 6"
 }

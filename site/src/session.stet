@@ -1,6 +1,8 @@
 // All that the player can do to the game, and what the page keeps track of beside it.
 import ./current
+import ./my_beaches
 import ./results
+import ./rules/design { Design }
 import ./rules/game { Letter }
 import ./rules/hints { Answer }
 import ./rules/levels { Level }
@@ -92,6 +94,12 @@ pub fn choose(level: Level) {
   } else {
     play(level)
   }
+}
+
+// Returns false if the browser won't save it. A game on that beach carries on under its new name.
+pub fn save_beach(level: Level) -> Bool {
+  current.rename(Design.of(level))
+  my_beaches.save(level)
 }
 
 fn play(level: Level) {

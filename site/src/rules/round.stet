@@ -60,6 +60,16 @@ pub fn Round.note_hint(edit self) {
   @was_helped = true
 }
 
+// Takes the design's name, if it's a design of this very beach.
+pub fn Round.rename(edit self, design: Design) {
+  claim identical(@game, old @game) and @was_helped == old @was_helped
+  claim @level == Level { ..old @level, name: @level.name }
+
+  if @level.is_made and Design.of(@level).sketch == design.sketch {
+    @level = Level { ..@level, name: design.name }
+  }
+}
+
 // No field has a default, so that losing one can't forgive a hint or drop a letter.
 data Kept { beach: Text, words: List<Text>, typed: Text, was_helped: Bool }
 Kept is Json { is_saved = true }

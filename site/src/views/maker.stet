@@ -1,11 +1,11 @@
 // The screen on which a player makes a beach, from a copy of another.
 import icons { Icon }
 import ../judging { judging }
-import ../my_beaches
 import ../rules/design { Design }
 import ../rules/levels { Level }
 import ../rules/pieces { Piece }
 import ../rules/ruling { Ruling }
+import ../session
 import ./board { Board }
 import ./copy_link { CopyLink }
 import ./maker_tools { PieceTools, Supplies }
@@ -46,7 +46,7 @@ view Saving(verdict: Ruling) {
 
   fn save() {
     :playable(level) = verdict else return
-    @saved = if my_beaches.save(level) { level } else { none }
+    @saved = if session.save_beach(level) { level } else { none }
   }
 
   <div class="saving">

@@ -3,7 +3,6 @@ import widgets/dialog
 import widgets/toasts
 import ../judging { judging }
 import ../link
-import ../my_beaches
 import ../rules/design { Design }
 import ../rules/levels { Level }
 import ../session
@@ -42,7 +41,7 @@ view Play(level: Level, on.play) {
     aria-description="{level.name}, par {level.par}"
     autofocus
     on.click={
-      _ = my_beaches.save(level)
+      _ = session.save_beach(level)
       session.choose(level)
       on.play()
       link.dismiss()
