@@ -154,3 +154,20 @@ test "after a reload he's simply there, with his tracks and his scratches" {
 fn sample_of_sand(tab: BrowserTab) -> List<TestColor> {
   [(395.0, 375.0), (425.0, 385.0)].map(((x, y)) => color_at(tab, "#scene", x, y))
 }
+
+// He'd end at (500, 380), where the letters leave room only below him.
+test "where a rehearsal doubles back, a ring and a pin with a fox in it show where he ends up" {
+  width = each(1280, 390)
+  tab = open_game()
+  tab.resize(width, 800, pixel_ratio: 2.0)
+  choose_beach(tab, "The Old Fox")
+  tab.hover("Rehearse PLANKTON")
+  wait(300ms)
+  cream = TestColor { r: 255, g: 250, b: 240 }
+  for (x, y) in [(1.0, 0.0), (0.7, -0.7), (0.0, -1.0), (-1.0, 0.0), (0.0, 1.0)] {
+    expect shows(tab, teal, 500.0 + 16.0 * x, 380.0 + 16.0 * y)
+    expect shows(tab, cream, 500.0 + 10.5 * x, 380.0 + 10.5 * y)
+  }
+
+  expect shows(tab, orange, 555.0, 416.0)
+}
