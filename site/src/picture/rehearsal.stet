@@ -59,8 +59,8 @@ fn place_for_pin(end: Point, taken: [Point]) -> Point {
   })
 
   heads
-    .filter(head => pin_radius <= head.x <= layout.width - pin_radius and head.y >= pin_radius)
-    .min_by(head => taken.count(place => place.distance_to(head) < pin_radius + 22.0))
+      .filter(head => pin_radius <= head.x <= layout.width - pin_radius and head.y >= pin_radius)
+      .min_by(head => taken.count(place => place.distance_to(head) < pin_radius + 22.0))
     else panic("every cell has room on some side")
 }
 

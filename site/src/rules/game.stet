@@ -56,6 +56,10 @@ spec fn place_after(start: Cell, trail: [Step], steps: Int) -> Cell {
   if steps == 0 { start } else { trail[steps - 1].to }
 }
 
+spec fn walked(from: Cell, goal: Cell, steps: Int) -> Cell {
+  if steps <= 0 { from } else { step_toward(walked(from, goal, steps - 1), goal) }
+}
+
 pub fn Game.new(take beach: Beach) -> Game {
   claim result.outcome == :playing and result.fox == beach.fox_start and result.typed.is_empty()
   claim result.beach.value == beach and result.word_start == result.fox and result.turns.is_empty()
@@ -145,6 +149,7 @@ pub fn Game.finish_word(edit self) {
   // The free move is a walk from where he stood, with every step toward the nest.
   claim @trail.starts_with(old @trail)
   claim @trail.size - old @trail.size == distance(old @fox, nest) - distance(@fox, nest)
+  claim @fox == walked(old @fox, nest, @trail.size - old @trail.size)
   claim every i in old @trail.size..@trail.size {
     from = place_after(@beach.fox_start, @trail, i)
     @trail[i] == Step { to: step_toward(from, nest), reason: :free_move }
@@ -179,6 +184,7 @@ fn Game.take_free_move(edit self) {
   remaining = max(0, min(distance(@word_start, nest), distance(@fox, nest)) - 1)
   while distance(@fox, nest) > remaining {
     invariant distance(@fox, nest) >= remaining
+    invariant @fox == walked(old @fox, nest, @trail.size - old @trail.size)
 
     @fox = step_toward(@fox, nest)
     @trail.push(Step { to: @fox, reason: :free_move })
@@ -210,9 +216,54 @@ pub spec fn with_keys(game: Game, keys: [u8]) -> Game {
 // The game after the player has pressed these keys, and then Enter.
 pub spec fn entering(game: Game, keys: [u8]) -> Game { with_enter(with_keys(game, keys)) }
 
+// Two games are alike if they differ only in the trail and the words that led to them.
+pub spec fn are_alike(one: Game, other: Game) -> Bool {
+  one.beach == other.beach
+    and one.fox == other.fox
+    and one.record == other.record
+    and one.typed == other.typed
+    and one.word_start == other.word_start
+    and one.outcome == other.outcome
+}
+
+// A proof knows nothing about a move that runs out of memory, so these two say that none does.
+spec fn can_press(game: Game, keys: [u8]) -> Bool {
+  key = keys.last() else return true
+  earlier = keys[..keys.size - 1]
+  can_press(game, earlier)
+    and (if Letter.of(key) is some(letter) {
+      with_letter(with_keys(game, earlier), letter) returns _
+    })
+}
+
+pub spec fn can_enter(game: Game, keys: [u8]) -> Bool {
+  can_press(game, keys) and with_enter(with_keys(game, keys)) returns _
+}
+
+pub proof fn games_that_are_alike_stay_so(one: Game, other: Game, keys: [u8]) {
+  require are_alike(one, other), can_enter(one, keys), can_enter(other, keys)
+  claim are_alike(entering(one, keys), entering(other, keys))
+
+  keys_keep_games_alike(one, other, keys)
+  enter_keeps_games_alike(with_keys(one, keys), with_keys(other, keys))
+}
+
+proof fn keys_keep_games_alike(one: Game, other: Game, keys: [u8]) {
+  require are_alike(one, other), can_press(one, keys), can_press(other, keys)
+  claim are_alike(with_keys(one, keys), with_keys(other, keys))
+
+  if keys.size > 0 { keys_keep_games_alike(one, other, keys[..keys.size - 1]) }
+}
+
+proof fn enter_keeps_games_alike(one: Game, other: Game) {
+  require are_alike(one, other), with_enter(one) returns _, with_enter(other) returns _
+  claim are_alike(with_enter(one), with_enter(other))
+}
+
 // The game as it would be after typing these letters and finishing the word.
 pub fn Game.after(self, letters: Str) -> Game {
   claim identical(result, entering(self, letters.bytes))
+  claim can_enter(self, letters.bytes)
 
   // Unless he reaches the nest on the way, that plays one word, with no letter lost or added.
   claim if @outcome != :playing { identical(result, self) }
@@ -228,6 +279,7 @@ pub fn Game.after(self, letters: Str) -> Game {
   var game = self
   for done, byte in letters.bytes {
     invariant identical(game, with_keys(self, letters.bytes[..done]))
+    invariant can_press(self, letters.bytes[..done])
 
     game.type_letter(Letter.of(byte) else panic("words are in capitals"))
   }
@@ -240,6 +292,7 @@ pub fn Game.after(self, letters: Str) -> Game {
 pub fn Game.completing(self, word: Str) -> Game? {
   claim (result is none) == (@outcome != :playing or not word.starts_with(@typed))
   claim if result is some(next) { identical(next, entering(self, word.bytes[@typed.size..])) }
+  claim if result is not none { can_enter(self, word.bytes[@typed.size..]) }
 
   if @outcome != :playing { return none }
   @after(try word.strip_prefix(@typed))
