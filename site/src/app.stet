@@ -5,6 +5,7 @@ import ./current
 import ./kept
 import ./link
 import ./my_beaches
+import ./results
 import ./rules/game { Letter }
 import ./session
 import ./sound
@@ -42,6 +43,13 @@ claim never uses kept.save except [
   offer.Play,
   current.move_on,
 ]
+
+// Only Save and a link's Play add to My beaches, and nothing leaves it until the player says yes.
+claim never uses my_beaches.save except [maker.Saving, offer.Play]
+claim before my_beaches.remove(_) { dialog.confirm returned true }
+
+// Only the end of a word changes a best result, so making, removing or being sent a beach doesn't.
+claim never uses results.record except [press, Keyboard]
 
 type OpenDialog = beaches | help
 

@@ -50,7 +50,7 @@ pub fn note_hint() {
 // This keeps nothing, since the game that's kept may be another tab's.
 pub fn rename(design: Design) {
   claim identical(@round.game, old @round.game) and @round.was_helped == old @round.was_helped
-  claim @round.level == Level { ..old @round.level, name: @round.level.name }
+  claim @round.level == (old @round.level).renamed(@round.level.name)
 
   @round.rename(design)
 }

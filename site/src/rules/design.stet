@@ -26,3 +26,14 @@ pub fn Design.from_code(code: Str) -> Design? {
   bytes = try codec.from_base64(try code.strip_prefix(code_prefix))
   json.try_decode<Design>(try bytes.utf8())
 }
+
+pub proof fn a_code_holds_the_whole_design(design: Design) {
+  claim Design.from_code(design.to_code()) == design
+}
+
+// A link is copied from a tidy design, so the tidying as it's opened changes nothing.
+pub proof fn tidying_twice_is_tidying_once(design: Design) {
+  claim design.tidied().tidied() == design.tidied()
+
+  sketch.the_order_of_adding_makes_no_difference(design.sketch.in_order(), design.sketch)
+}

@@ -27,8 +27,39 @@ pub type Flaw =
   | name_length
   | no_win
 
+// The rules for a beach's layout, as the owner gave them.
+pub spec fn keeps_the_rules(sketch: Sketch) -> Bool {
+  Sketch { nest, fox_start, dunes, stones, words } = sketch
+  1 <= stones.size <= 9
+    and 1 <= words.size <= 11
+    and 1 <= dunes.size <= 3
+    and stones.all_distinct(stone => stone.word)
+    and words.all_distinct(word => word)
+    and (every stone in stones { vocabulary.stones.has(stone.word) })
+    and (every word in words { vocabulary.words.has(word) })
+    and nest != fox_start
+    and (every dune in dunes {
+      1 <= dune.radius <= 4
+        and distance(dune.center, nest) > dune.radius
+        and distance(dune.center, fox_start) > dune.radius
+    })
+    and (every stone in stones {
+      distance(stone.cell, nest) >= 3 and distance(stone.cell, fox_start) >= 3
+    })
+    and (every i, stone in stones {
+      every j in 0..i {
+        other = stones[j].cell
+        if -1 <= stone.cell.row - other.row <= 1 {
+          (stone.cell.column - other.column).abs() > 2 * 3
+        }
+      }
+    })
+}
+
 // The first thing that's wrong with a sketch, of those that can be seen without playing it.
 pub fn in_sketch(sketch: Sketch) -> Flaw? {
+  claim (result is none) == keeps_the_rules(sketch)
+
   Sketch { nest, fox_start, dunes, stones, words } = sketch
   if not (1 <= stones.size <= most_stones) { return :stone_count }
   if not (1 <= words.size <= most_words) { return :word_count }

@@ -1,12 +1,39 @@
 // The twelve beaches, from the easiest to the hardest. A test checks each par against the solver.
 import json
 import ./beach { Beach, Dune, Stone }
+import ./game { Game }
 import ./grid { cell }
 import ./sketch { Sketch }
+import ./solver { is_par }
 
 // Par is the fewest listed words that can win the beach. A level that a player has made comes from
 // ruling.stet.
-pub data Level { name: Text, tip: Text, par: Int, beach: Beach, is_made: Bool = false }
+pub type Level {
+  pub readonly name: Text,
+  pub readonly tip: Text,
+  pub readonly par: Int,
+  pub readonly beach: Beach,
+  pub readonly is_made: Bool = false,
+}
+  // However a made beach reached the player, its par is true.
+  claim if @is_made { is_par(Game(@beach), @par) }
+
+pub fn Level.new(name: Str, tip: Str, par: Int, beach: Beach) -> Level {
+  Level { name, tip, par, beach }
+}
+
+pub fn Level.made(name: Str, par: Int, beach: Beach) -> Level {
+  proved require is_par(Game(beach), par)
+
+  tip = "This beach was made by hand. Keep fooling him until a word leaves him in the dunes."
+  Level { name, tip, par, beach, is_made: true }
+}
+
+pub fn Level.renamed(take self, name: Str) -> Level {
+  claim result.beach == @beach and result.par == @par and result.is_made == @is_made
+
+  Level { ..self, name }
+}
 
 fn stone(word: Str, column: Int, row: Int) -> Stone { Stone { word, cell: cell(column, row) } }
 
@@ -211,6 +238,21 @@ pub const levels: List<Level> = [
 // name, so it's known by what lies on it.
 pub fn Level.key(self) -> Text {
   if @is_made { "made " + json.encode(Sketch.of(@beach)) } else { @name }
+}
+
+// No beach's result is given to another, and renaming a made beach doesn't lose its own.
+pub proof fn made_beaches_share_a_key_only_if_they_are_the_same(one: Level, other: Level) {
+  require one.is_made, other.is_made
+  claim if one.beach == other.beach { one.key() == other.key() }
+  claim if one.key() == other.key() {
+    json.try_decode<Sketch>(json.encode(Sketch.of(one.beach))) == Sketch.of(one.beach)
+      and one.beach == other.beach
+  }
+}
+
+pub proof fn a_made_beach_never_has_the_key_of_a_named_one(made: Level, named: Level) {
+  require made.is_made, not named.is_made, not named.name.starts_with("made ")
+  claim made.key() != named.key()
 }
 
 pub fn Level.next(self) -> Level? {

@@ -63,10 +63,10 @@ pub fn Round.note_hint(edit self) {
 // Takes the design's name, if it's a design of this very beach.
 pub fn Round.rename(edit self, design: Design) {
   claim identical(@game, old @game) and @was_helped == old @was_helped
-  claim @level == Level { ..old @level, name: @level.name }
+  claim @level == if @level.is_made { (old @level).renamed(@level.name) } else { old @level }
 
   if @level.is_made and Design.of(@level).sketch == design.sketch {
-    @level = Level { ..@level, name: design.name }
+    @level = @level.renamed(design.name)
   }
 }
 

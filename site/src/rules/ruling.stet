@@ -6,12 +6,15 @@ import ./flaws { Flaw, longest_name }
 import ./game { Game }
 import ./levels { Level }
 import ./solver
-
-const tip = "This beach was made by hand. Keep fooling him until a word leaves him in the dunes."
+import ./sketch { Sketch }
 
 // A par, with the beach that it was worked out for. That can take a second, so it's a step of its
 // own, which a page can leave to a worker.
 pub type Survey { beach: Beach, par: Int? }
+  claim match @par {
+    some(par) => solver.is_par(Game(@beach), par)
+    none => solver.wins_take_more_than(Game(@beach), 6)
+  }
 
 pub fn Survey.new(beach: Beach) -> Survey { Survey { beach, par: solver.solve(Game(beach))?.size } }
 
@@ -19,6 +22,21 @@ pub type Ruling = playable(Level) | flawed(Flaw) | needs_survey(Beach)
 
 // The surveys may be of any beaches, and only one of this very beach counts.
 pub fn judge(design: Design, surveys: [Survey]) -> Ruling {
+  spec tidy = design.tidied()
+  spec is_well_formed = flaws.keeps_the_rules(tidy.sketch) and 1 <= tidy.name.char_count() <= 24
+  claim if result is :playable(level) {
+    is_well_formed and level.is_made and level.par <= 6 and Design.of(level) == tidy
+  }
+
+  // Nothing that's playable is refused.
+  claim if is_well_formed and result is :flawed(_) {
+    solver.wins_take_more_than(Game(tidy.sketch.beach()), 6)
+  }
+
+  claim if result is :needs_survey(beach) {
+    Sketch.of(beach) == tidy.sketch and (every survey in surveys { survey.beach != beach })
+  }
+
   Design { name, sketch } = design.tidied()
   if flaws.in_sketch(sketch) is some(flaw) { return :flawed(flaw) }
   if not (1 <= name.char_count() <= longest_name) { return :flawed(:name_length) }
@@ -26,7 +44,7 @@ pub fn judge(design: Design, surveys: [Survey]) -> Ruling {
   beach = sketch.beach()
   survey = surveys.first_where(it => it.beach == beach) else return :needs_survey(beach)
   par = survey.par else return :flawed(:no_win)
-  :playable(Level { name, tip, par, beach, is_made: true })
+  :playable(Level.made(name, par, beach))
 }
 
 // The design's level, if it's playable. This makes the survey on the spot.

@@ -34,6 +34,13 @@ pub spec fn wins_take_more_than(start: Game, words: Int) -> Bool {
   }
 }
 
+// That many listed words win, and no fewer do.
+pub spec fn is_par(start: Game, par: Int) -> Bool {
+  1 <= par <= longest_plan
+    and (any plan: List<Text> { plan.size == par and wins(start, plan) })
+    and wins_take_more_than(start, par - 1)
+}
+
 // The fewest listed words that win from here, if it can be done in `limit` words. If a word has
 // been begun, the plan starts with one that completes it.
 pub fn solve(start: Game, limit: Int = longest_plan) -> List<Text>? {

@@ -40,7 +40,7 @@ pub fn level_for(date: Date) -> Level {
     beach = scatter(coast, edit rng) else continue
     if solver.solve(Game(beach), limit: par)?.size == par {
       tip = "The tide has left this beach for one day only. There'll be another tomorrow."
-      return Level { name: "{name_prefix}{date}", tip, par, beach }
+      return Level("{name_prefix}{date}", tip, par, beach)
     }
   }
 }
