@@ -130,9 +130,6 @@ proof fn position_settles_the_rest(start: Game, one: Game, other: Game) {
   require is_between_words(one, start), is_between_words(other, start)
   require position_of(one) == position_of(other)
   claim are_alike(one, other)
-
-  prove every i in 0..one.record.size { position_of(one).1[i] == position_of(other).1[i] }
-  prove every i in 0..one.record.size { one.record[i] == other.record[i] }
 }
 
 // The search can leave a game out if it's lost, or if it has another that's alike.
