@@ -3,7 +3,7 @@ import ./helpers {
   beach_name, choose_beach, choose_made, copy_link, ending, head_start, made_beaches, open_game,
   open_link, open_list, open_with_saved, path_of, scene, spell, type_letters,
 }
-import ./rules/helpers as rules { flutter_design }
+import ./rules/helpers as rules { flutter_design, slowest_design }
 import ./rules/levels { levels }
 
 with test_tabs
@@ -150,4 +150,15 @@ test "if the browser won't save a link's beach, it says so, gives the link and p
   expect made_beaches(tab) == ["Head Start Par 2, 0 chicks"]
   tab.reload()
   expect made_beaches(tab).is_empty()
+}
+
+test "the largest beach comes through a link, and through a reload" {
+  set_time_limit(120s)
+  tab = open_game()
+  open_link(tab, "/#{slowest_design().to_code()}")
+  expect offered(tab) == [slowest_design().name, "Par 6"]
+  tab.click("Play")
+  spell(tab, "BUCKLE")
+  tab.reload()
+  expect tab.is_visible("1 word, par 6")
 }
