@@ -8,7 +8,8 @@ him in the dunes.
 Type a word from your list, and end it with Enter or Space. Point at a word, or tap it, to rehearse
 where it would take him. After tabbing to a button, Escape or a click on the beach takes you back to
 your word. A phone gets keys of its own. There are twelve beaches, a new one each day, and hints.
-Your best results are kept in the browser, and so is the game that you're playing.
+Your best results are kept in the browser, and so is the game that you're playing. You can also make
+a beach of your own, and send it to a friend as a link.
 
     stet run --watch    # serves it at http://127.0.0.1:8080
     stet prove          # proves the claims
@@ -86,6 +87,23 @@ letter. The game waits, and nothing that's typed while making counts in it.
     game, and if the browser won't save, the page says so and still gives the link. Removing asks
     first, and leaves the beach's best result and any game on it alone.
 
+To move a piece, drag it, or choose it and then its place, or use the arrow buttons. A dune is held
+by its number. With keys, Tab chooses, the arrows move, + and - resize a dune, and Delete removes.
+
+The ticket left these open:
+
+- A name's characters are Unicode code points, so 🐣 is one and a flag is two.
+- An unchanged copy of a built-in beach is a made beach, with a result of its own.
+- Dunes may overlap or even coincide, and each counts in telling two beaches apart.
+- A link's Play drops a game on another beach, as any choice of a beach does. A game on the link's
+  own beach carries on, and takes the name last saved. Escape means "Not now".
+- A beach that the browser won't save stays in My beaches until the page is closed or reloaded.
+- "Back to the game" drops changes that weren't saved, without asking.
+- No par is saved or sent, so each is worked out again once in a visit. That's done in a worker,
+  except for a kept game's as the page opens. The slowest beach that a search could find took 0.6
+  seconds on a desktop, and so did a hint on it. A saved beach that has been damaged into one that
+  isn't playable says why, and can only be removed.
+
 ## What's proved
 
 **The game.** These hold for every beach and every order of keys, for the code in site/src/rules.
@@ -105,26 +123,45 @@ letter. The game waits, and nothing that's typed while making counts in it.
 **Keeping a game.**
 
 - The text that's written for an unfinished game reads back as that very game, with the same
-  letters, words, tracks, scratches and hint, so long as its beach is found by its name. Finding it
-  is only tested. A game that's over has no text.
+  letters, words, tracks, scratches and hint, so long as its beach is found again. Finding it is
+  only tested. A game that's over has no text.
 - No text, however damaged, reads as a game that's over, or as other moves than it lists. That's
   checked on every read. Damage that happens to spell another legal game can't be noticed.
 
 **Looking ahead.** These take a beach's words to be in capitals, which is tested.
 
 - The game that the solver or a rehearsal foresees for a word is the one that typing it gives.
+- The solver's plan wins, and no shorter list of listed words does. If it finds none, there's none
+  within the number of words that it looks ahead.
 - A hint's word begins a list of as many listed words as it says, which wins. If it says to give a
   word up, he can still be led off afterward. It says to start over only if the solver finds no plan.
 - That's so for as long as the hint is offered, whatever has been typed since it was asked for.
 - Every daily beach can be won in its par of four listed words. That one is found for every date
   is only tested.
 
+**Made beaches.** These are about the code in site/src/rules, too.
+
+- Every made beach that can be played has its true par, of at most six. No code can make one with
+  another par, such as an earlier layout's.
+- Rule 11, both ways: a beach that's judged playable keeps every part of it, and one that's refused
+  breaks some part. Which stones and words are on offer is only tested.
+- The text in a link reads back as the same name and layout. Judging a beach changes only the order
+  of its pieces and the spaces around its name, and a second judging changes nothing.
+- The order in which pieces were added makes no difference. Two made beaches share a result just
+  when their layouts are the same. None shares one with a built-in beach or a tide, given that no
+  name of those begins with "made ".
+- Saving a layout that's in My beaches adds no second entry, and saving or removing one loses no
+  other.
+
 **The page.** Claims about a page are experimental, and assume that Stet runs it as its model says.
 
 - Rule 3, for every handler and timer. Only Start over and the choice of a beach can drop a game
   that's being played, and only the keyboard or the game's own keys can type a letter or end a word.
   This rests on current.stet, the one file that can change the game. A function that's added there
-  isn't covered until it has a claim of its own.
+  isn't covered until it has a claim of its own. A link's Play is the choice of a beach. The maker,
+  Remove and the opening of a link aren't, so they can't take back a letter.
+- Only Save and a link's Play add to My beaches, a beach is removed only after a yes, and only the
+  game's keys can record a result.
 - What's kept is read only as the page opens, so neither it nor another tab can change the game on
   the screen. Only the keys, Hint, Start over and the choice of a beach can write it.
 - Each change to the game asks the browser to keep it as it now is, and that touches no best result.
@@ -151,12 +188,18 @@ letter. The game waits, and nothing that's typed while making counts in it.
 - The rest of the drawing. Tests read pixels back for the fox, his line of sight, the stones' lit
   and scratched letters, the dunes, a rehearsal and the eggs. What's left was checked by eye.
 - Which of two equally direct steps he takes.
-- That the solver misses no shorter plan, and so that par is the fewest words and that a hint to
-  give up or start over is right. Trying every list of words checks that for the twelve pars, a
-  month of daily beaches, and plans and hints of up to three words from the middle of a game. A hint
-  looks six listed words ahead, or seven before it says to give a word up.
+- That the twelve pars and a daily beach's are the fewest words, and that a hint to give a word up
+  is needed. Trying every list of words checks that for the twelve, a month of daily beaches, and
+  hints of up to three words from the middle of a game. A hint looks six listed words ahead, or
+  seven before it says to give a word up.
 - That each of the twelve beaches can be won in par, and that they and a year of daily beaches are
-  well formed.
+  well formed and keep rule 11.
+- The maker's controls, by mouse, keys and touch, and what it and My beaches show. That a link's
+  text gets into the address and out again, and that a win is saved and shown for the right beach.
+  Saving from two tabs, and when storage is full.
+
+That the page stays responsive while it works out a par was measured by hand, since a test has no
+real worker. The field that shows a link when the browser won't copy it hasn't been tried.
 
 The sounds run in the tests, but nobody has listened to them.
 
@@ -170,10 +213,16 @@ The sounds run in the tests, but nobody has listened to them.
 | current.stet | The game that's being played, and the only code that can change it |
 | kept.stet | Where that game is kept between visits. rules/round.stet has its text |
 | results.stet | The best results, which are saved |
+| my_beaches.stet | The made beaches, which are saved |
+| judging.stet | Works out their pars in a worker. rules/ruling.stet says what's playable |
+| link.stet | A beach in the page's address. rules/design.stet has its text |
 | session.stet | What the player can do: moves, hints, rehearsals and new games |
 | app.stet | The page, its keys, and the claims about its handlers |
 
-The page uses Stet's look, icons, dialogs and toasts. It leaves out widgets/shortcuts, since every
-letter is a move and not a command, and widgets/combobox, since a word is typed a letter at a time
-and can't be edited or picked. The list of words is a few buttons with nothing to sort, so it isn't
-an extra/data_table. Pointing at one draws on the beach, so it needs no tooltip.
+The page uses Stet's look, icons, dialogs and toasts, and the maker picks stones and words with
+widgets/combobox. The game doesn't, since its words are typed a letter at a time and can't be edited
+or picked. It leaves out widgets/shortcuts, since every letter is a move and not a command, and the
+maker's keys belong to the piece that has the focus. The words and the beaches are a few buttons
+with nothing to sort, so they aren't an extra/data_table. Pointing at a word draws on the beach, so
+it needs no tooltip. The maker drags pieces over a fixed grid, so it has no use for extra/gestures,
+which pans and zooms, or for widgets/list_keys, which moves along a list.
