@@ -184,6 +184,7 @@ fn Game.take_free_move(edit self) {
   remaining = max(0, min(distance(@word_start, nest), distance(@fox, nest)) - 1)
   while distance(@fox, nest) > remaining {
     invariant distance(@fox, nest) >= remaining
+    invariant distance(old @fox, @fox) + distance(@fox, nest) == distance(old @fox, nest)
     invariant @fox == walked(old @fox, nest, @trail.size - old @trail.size)
 
     @fox = step_toward(@fox, nest)
