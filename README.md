@@ -9,7 +9,7 @@ Type a word from your list, and end it with Enter or Space. Point at a word, or 
 where it would take him. After tabbing to a button, Escape or a click on the beach takes you back to
 your word. A phone gets keys of its own. There are twelve beaches, a new one each day, and hints.
 Your best results are kept in the browser, and so is the game that you're playing. You can also make
-a beach of your own, and send it to a friend as a link.
+a beach of your own, try it out, and send it to a friend as a link.
 
     stet run --watch    # serves it at http://127.0.0.1:8080
     stet prove          # proves the claims
@@ -103,6 +103,30 @@ The ticket left these open:
   except for a kept game's as the page opens. The slowest beach that a search could find took 0.6
   seconds on a desktop, and so did a hint on it. A saved beach that has been damaged into one that
   isn't playable says why, and can only be removed.
+
+### Trials
+
+"Try it", beside Save in the maker, is available just when Save is. It starts a trial of the beach
+as it's laid out now, on the usual screen, which says that it's a trial.
+
+16. **A trial plays as the beach will once it's saved,** with the same par, guesses and steps, and
+    with rehearsals, hints and Start over. Each "Try it" begins afresh, with no letters typed.
+17. **A trial hatches no chicks,** and never changes My beaches or any best result. A win says "It
+    works", with the number of words played and the par. Either ending offers "Try again" and "Back
+    to the maker", and no "Copy result".
+18. **"Back to the maker" ends a trial at any moment.** It's in place of the button for the list of
+    beaches. The maker then has the layout and the name that were left there, since trying a beach
+    changes neither.
+19. **A trial is never kept, and the game waits through it,** with its letters, scratches and any
+    hint. Nothing that's done in a trial counts in that game or changes which game is kept, so a
+    reload brings back what it would have without the trial.
+
+The ticket left these open:
+
+- A link that's opened during a trial leaves it alone until Play. That ends the trial, even one of
+  the link's own beach, and closes the maker. The game that was waiting is dropped or carries on,
+  just as it would with no trial.
+- A reload during a trial drops changes that weren't saved, as it does in the maker.
 
 ## What's proved
 
