@@ -35,6 +35,7 @@
 
 .game > header { grid-area: header; display: flex; align-items: center; gap: 6px }
 .game h1 { margin: 0; font-size: 1.7rem; white-space: nowrap }
+.trial { flex: 1; min-width: 0; overflow: hidden; color: var(--lure); text-overflow: ellipsis }
 .tagline { margin: 6px 12px 0; color: var(--faint); font: italic 1.05rem var(--font-heading) }
 .beach { flex: 0 1 auto; min-width: 0; margin-inline-start: auto }
 .beach span { overflow: hidden; text-overflow: ellipsis; white-space: nowrap }
@@ -122,4 +123,8 @@
 
 @media (max-width: 560px) {
   .beach span { display: none }
+
+  /* The way back is kept small, so that the heading has room to say that it's a trial. */
+  .trial + button { padding-inline: 8px; font-size: 0.85rem }
+  .trial + button svg { display: none }
 }

@@ -19,6 +19,7 @@ import ./views/mind { Mind, Turns }
 import ./views/offer { Offer }
 import ./views/spelling { Spelling }
 import ./views/stage { Stage }
+import ./views/trial { BackToMaker }
 import ./views/words { Words }
 
 // Letters can't be taken back. Only Start over or the choice of a beach can drop a game that's
@@ -58,13 +59,19 @@ var is_making = false
 
 view Page() {
   // The maker takes the game's place, so none of the game's keys or buttons can be reached from it.
-  if @is_making { <Maker original={session.level} on.close={show_game()}/> } else { <Playing/> }
+  if @is_making { <Maker original={session.level} on.close={show_game()}/> }
+  if not @is_making or session.is_trial { <Playing/> }
   if link.code is some(code) { <Offer code={code} key={code} on.play={show_game()}/> }
   if my_beaches.unsaved is some(level) {
     <NotSaved level={level} on.close={my_beaches.dismiss_unsaved()}/>
   }
   <dialog.ConfirmDialog/>
   <toasts.ToastList/>
+}
+
+fn show_maker() {
+  @is_making = true
+  @open_dialog = none
 }
 
 fn show_game() {
@@ -92,7 +99,7 @@ view Playing() {
     <Side/>
     <Keyboard/>
     if @open_dialog == :beaches {
-      <Beaches on.close={@open_dialog = none} on.make={@is_making = true}/>
+      <Beaches on.close={@open_dialog = none} on.make={show_maker()}/>
     }
     if @open_dialog == :help { <Help on.close={@open_dialog = none}/> }
   </main>
@@ -100,17 +107,22 @@ view Playing() {
 
 view Header() {
   <header>
-    <h1>"The Broken Wing Trick"</h1>
-    <p class="tagline">"Start one word, finish another, and lure the fox into the dunes."</p>
-    <button
-      class="beach"
-      aria-label="Beaches"
-      aria-description={session.level.name}
-      on.click={@open_dialog = :beaches}
-    >
-      <Icon name={icons.map}/>
-      <span>{session.level.name}</span>
-    </button>
+    if session.is_trial {
+      <h1 class="trial">"Trial: {session.level.name}"</h1>
+      <BackToMaker/>
+    } else {
+      <h1>"The Broken Wing Trick"</h1>
+      <p class="tagline">"Start one word, finish another, and lure the fox into the dunes."</p>
+      <button
+        class="beach"
+        aria-label="Beaches"
+        aria-description={session.level.name}
+        on.click={@open_dialog = :beaches}
+      >
+        <Icon name={icons.map}/>
+        <span>{session.level.name}</span>
+      </button>
+    }
     <button
       class="ghost icon"
       aria-label="Mute"

@@ -16,6 +16,10 @@ fn under_saved_name(take opening: Round) -> Round {
   opening
 }
 
+// During a trial, the round above is the trial's, and the player's game waits here.
+var waiting: Round? = none
+
+pub live is_trial = @waiting is not none
 pub live level = @round.level
 pub live game = @round.game
 pub live was_helped = @round.was_helped
@@ -23,7 +27,7 @@ pub live was_helped = @round.was_helped
 pub fn type_letter(letter: Letter) {
   claim identical(@round.game, with_letter(old @round.game, letter))
   claim @round.level == old @round.level and @round.was_helped == old @round.was_helped
-  claim kept.save(round: @round) called
+  claim if not @is_trial { kept.save(round: @round) called }
 
   @round.type_letter(letter)
   keep()
@@ -32,7 +36,7 @@ pub fn type_letter(letter: Letter) {
 pub fn finish_word() {
   claim identical(@round.game, with_enter(old @round.game))
   claim @round.level == old @round.level and @round.was_helped == old @round.was_helped
-  claim kept.save(round: @round) called
+  claim if not @is_trial { kept.save(round: @round) called }
 
   @round.finish_word()
   keep()
@@ -41,7 +45,7 @@ pub fn finish_word() {
 pub fn note_hint() {
   claim identical(@round.game, old @round.game)
   claim @round.level == old @round.level and @round.was_helped
-  claim kept.save(round: @round) called
+  claim if not @is_trial { kept.save(round: @round) called }
 
   @round.note_hint()
   keep()
@@ -58,7 +62,7 @@ pub fn rename(design: Design) {
 pub fn begin(level: Level) {
   claim identical(@round.game, Game(level.beach))
   claim @round.level == level and not @round.was_helped
-  claim kept.save(round: @round) called
+  claim if not @is_trial { kept.save(round: @round) called }
 
   @round = Round(level)
   keep()
@@ -70,17 +74,27 @@ pub fn move_on(level: Level) -> Bool {
 
   // A win is saved under the level's key, so the level has to change with the game.
   claim identical(@round, if result { Round(level) } else { old @round })
-  claim if result { kept.save(round: @round) called } else { kept.save never called }
+  claim if result and not @is_trial { kept.save(round: @round) called } else { kept.save never called }
 
   if @round.game.outcome == :playing { return false }
   begin(level)
   true
 }
 
-// Makes this the game that the next visit opens with, in place of any other tab's.
+pub fn begin_trial(level: Level) {
+  if not @is_trial { @waiting = @round }
+  @round = Round(level)
+}
+
+pub fn end_trial() {
+  if @waiting.take() is some(round) { @round = round }
+}
+
+// Makes this the game that the next visit opens with, in place of any other tab's. A trial is
+// never kept.
 pub fn keep() {
   claim identical(@round, old @round)
-  claim kept.save(round: @round) called
+  claim if not @is_trial { kept.save(round: @round) called }
 
-  kept.save(@round)
+  if not @is_trial { kept.save(@round) }
 }

@@ -11,15 +11,20 @@ import ./sound
 
 pub live level = current.level
 pub live game = current.game
+pub live is_trial = current.is_trial
 
-// This counts the games that have been started, so that the picture can tell a new one.
+// This counts the games that have come onto the screen, so that the picture can tell a new one.
 pub var attempt = 0
 
 // A hint lasts until the end of the word that it's for, or until a letter strays from it.
 var answer: Answer? = none
 pub live hint = if @answer is some(answer) { answer.hint_for(@game) } else { none }
 
+// The hint of the game that waits through a trial.
+var waiting_answer: Answer? = none
+
 pub live feats = score.feats(@game, @level.par, current.was_helped)
+pub live chicks = if @is_trial { 0 } else { @feats.chicks() }
 
 pub var is_ending_shown = false
 
@@ -56,8 +61,7 @@ pub fn finish_word() {
   current.finish_word()
   sound.after_word(@game)
 
-  chicks = @feats.chicks()
-  if chicks > 0 { results.record(@level.key(), chicks) }
+  if @chicks > 0 { results.record(@level.key(), @chicks) }
 }
 
 // While a button has the focus, Enter presses it. This lets Enter end the word again.
@@ -111,10 +115,32 @@ pub fn move_on(level: Level) {
   if current.move_on(level) { start_attempt() }
 }
 
+pub fn begin_trial(level: Level) {
+  @waiting_answer = @answer
+  current.begin_trial(level)
+  refuse_to_erase.stop()
+  start_attempt()
+
+  // On a phone, the maker has been scrolled down to its last row.
+  Window.scroll_to("game")
+}
+
+pub fn end_trial() {
+  if not @is_trial { return }
+  current.end_trial()
+  refuse_to_erase.stop()
+  leave_attempt()
+  @answer = @waiting_answer.take()
+}
+
 fn start_attempt() {
+  leave_attempt()
+  Window.focus("game")
+}
+
+fn leave_attempt() {
   @attempt += 1
   ask_for_hint.stop()
-  Window.focus("game")
   @rehearsed_word = none
   @answer = none
 }

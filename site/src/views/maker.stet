@@ -9,11 +9,16 @@ import ../session
 import ./board { Board }
 import ./copy_link { CopyLink }
 import ./maker_tools { PieceTools, Supplies }
+import ./trial { TryIt }
 
 pub view Maker(original: Level, on.close) {
   var design = Design.of(original)
   var chosen: Piece? = none
+  var saved: Level? = none
   live judged = judging(@design)
+
+  // A trial has the screen, and all of the above waits for it to end.
+  if session.is_trial { return }
 
   <main class="maker light">
     <header>
@@ -26,7 +31,14 @@ pub view Maker(original: Level, on.close) {
       <PieceTools sketch={edit @design.sketch} chosen={edit @chosen}/>
       <Supplies sketch={edit @design.sketch} chosen={edit @chosen}/>
       <label>"Name" <input autocomplete="off" value={edit @design.name}/></label>
-      <Saving verdict={@judged.verdict}/>
+      <div class="saving">
+        <Saving verdict={@judged.verdict} saved={edit @saved}/>
+        <TryIt verdict={@judged.verdict}/>
+        if @judged.verdict is :playable(level) and @saved == level {
+          <CopyLink level={level}/>
+          <p role="alert">"Saved in My beaches."</p>
+        }
+      </div>
     </div>
   </main>
 }
@@ -41,19 +53,11 @@ view Verdict(verdict: Ruling) {
   </p>
 }
 
-view Saving(verdict: Ruling) {
-  var saved: Level? = none
-
+view Saving(verdict: Ruling, edit saved: Level?) {
   fn save() {
     :playable(level) = verdict else return
     @saved = if session.save_beach(level) { level } else { none }
   }
 
-  <div class="saving">
-    <button class="primary" disabled={verdict is not :playable(_)} on.click={save()}>"Save"</button>
-    if verdict is :playable(level) and @saved == level {
-      <CopyLink level={level}/>
-      <p role="alert">"Saved in My beaches."</p>
-    }
-  </div>
+  <button class="primary" disabled={verdict is not :playable(_)} on.click={save()}>"Save"</button>
 }

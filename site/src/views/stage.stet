@@ -76,7 +76,7 @@ pub fn fit_to_screen(canvas: HTMLCanvasElement) -> Bool {
 fn paint_scene(canvas: HTMLCanvasElement, motion: Motion) {
   pen = pen_of(canvas) else return
   text_size = layout.text_size(F64(canvas.client_width))
-  scene.draw(pen, session.game, motion, session.rehearsed_word, session.feats.chicks(), text_size)
+  scene.draw(pen, session.game, motion, session.rehearsed_word, session.chicks, text_size)
 }
 
 fn paint_ground(pixels: Int) {

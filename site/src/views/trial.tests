@@ -1,0 +1,162 @@
+import test_tabs { BrowserTab, css, wait }
+import ../helpers {
+  ending, guess, made_beaches, open_game, open_maker, open_phone, press_keys, scene, spell, steps,
+  turns, type_letters, typed, verdict,
+}
+
+with test_tabs
+
+fn open_maker_on_first_visit() -> BrowserTab {
+  tab = open_game()
+  open_maker(tab)
+  tab
+}
+
+fn make_head_start(tab: BrowserTab) {
+  tab.press_in("The fox", "right")
+  tab.type("Name", "Head Start")
+}
+
+fn try_it(tab: BrowserTab) {
+  wait(200ms)
+  tab.click("Try it")
+}
+
+fn try_head_start() -> BrowserTab {
+  tab = open_maker_on_first_visit()
+  make_head_start(tab)
+  try_it(tab)
+  tab
+}
+
+fn back_to_maker(tab: BrowserTab) { tab.click(css("header button", text: "Back to the maker")) }
+
+// The heading, the count, the open word, his guess and his steps from the nest.
+fn trial(tab: BrowserTab) -> Text {
+  "{tab.texts(css("h1, .count")).join(", ")} [{typed(tab)}] {guess(tab)} {steps(tab)}"
+}
+
+const fresh_trial = "Trial: Head Start, 0 words, par 2 [] Your eggs 4"
+
+test "a trial has hints, free moves and Start over, and no Backspace" {
+  tab = try_head_start()
+  expect trial(tab) == fresh_trial and not tab.is_visible("Beaches")
+  tab.click("Hint")
+  wait(200ms)
+  expect tab.has_text(css(".hint"), "You're 2 words from safety.")
+  press_keys(tab, "c a backspace")
+  expect trial(tab) == "Trial: Head Start, 0 words, par 2 [CA] CARP 6"
+  tab.press("enter")
+  expect steps(tab) == "3" and turns(tab) == ["CA unfinished: free move"]
+  expect tab.name_of(css("#scene")).contains("with 1 scratch. PUFF")
+  tab.click("Start over")
+  expect trial(tab) == fresh_trial
+  expect tab.name_of(css("#scene")).contains("with 0 scratches. PUFF")
+  tab.hover("Rehearse CARPET")
+  expect tab.texts(css(".rehearsed .letters")) == ["CARPET"]
+}
+
+test "Try it is available just when Save is" {
+  tab = open_maker_on_first_visit()
+  expect verdict(tab) == "Par 3" and tab.is_enabled("Try it")
+  tab.type("Name", " ")
+  expect verdict(tab) == "A beach needs a name of 1 to 24 characters." and tab.is_disabled("Try it")
+  make_head_start(tab)
+  expect tab.is_visible("Working out par…") and tab.is_disabled("Try it")
+  expect verdict(tab) == "Par 2" and tab.is_enabled("Try it")
+  tab.focus("The fox")
+  press_keys(tab, "right right right right right")
+  expect verdict(tab) == "The fox is in the dunes." and tab.is_disabled("Try it")
+}
+
+test "a trial doesn't come back after a reload" {
+  tab = try_head_start()
+  type_letters(tab, "CA")
+  expect tab.stored_keys(:local).is_empty()
+  tab.reload()
+  expect scene(tab) == "First Flutter [] [] Your eggs 3" and tab.is_visible("0 words, par 3")
+  expect tab.texts(css("h1")) == ["The Broken Wing Trick"] and made_beaches(tab).is_empty()
+}
+
+// Each piece and its place, and the chosen stones and words, in the order that they're shown.
+fn layout(tab: BrowserTab) -> List<Text> {
+  pieces = ["The fox", "The nest", "Dune 1", "Dune 2", "Stone CARP", "Stone PUFF", "Stone WHISK"]
+  pieces.map(piece => "{piece}: {tab.attribute(piece, "aria-description") else "nowhere"}")
+    + tab.texts(css(".piece, .picker"))
+}
+
+// A trial's beach has its dunes sorted and its name trimmed, and the maker's mustn't.
+test "the maker comes back just as it was left" {
+  set_time_limit(120s)
+  tab = open_maker_on_first_visit()
+  tab.click("Add a dune")
+  press_keys(tab, "left left up")
+  tab.type("Name", " Two  Dunes ")
+  (before, par) = (layout(tab), verdict(tab))
+  tab.click("Save")
+  try_it(tab)
+  type_letters(tab, "CAR")
+  expect tab.texts(css("h1")) == ["Trial: Two Dunes"] and not tab.is_visible("Save")
+  back_to_maker(tab)
+  expect layout(tab) == before and tab.value("Name") == " Two  Dunes "
+  expect tab.texts(css(".verdict")) == [par] and tab.is_visible("Copy link to Two Dunes")
+}
+
+test "the game waits through a trial, with its letters and its hint" {
+  set_time_limit(120s)
+  tab = open_game()
+  spell(tab, "CARPET")
+  type_letters(tab, "PU")
+  tab.click("Hint")
+  wait(200ms)
+  (hint, kept) = (tab.texts(css(".hint")), tab.stored(:local, "game"))
+  expect hint.size == 1 and kept is not none
+  open_maker(tab)
+  make_head_start(tab)
+  for words in ["CARPET WHISKER", "ZZZZ", "CA"] {
+    try_it(tab)
+    expect trial(tab) == fresh_trial and tab.count(css(".hint")) == 0
+    tab.click("Start over")
+    spell(tab, words)
+    back_to_maker(tab)
+    expect tab.stored(:local, "game") == kept and tab.stored_keys(:local) == ["game"]
+  }
+
+  tab.click("Back to the game")
+  expect scene(tab) == "First Flutter [CARPET] [PU] PUFF 7" and tab.texts(css(".hint")) == hint
+  spell(tab, "FFIN WHISKER")
+  expect ending(tab) == "2 chicks hatched!"
+}
+
+test "a trial's hint costs the game nothing, even one that's still being thought of" {
+  set_time_limit(120s)
+  pause = each(0ms, 200ms)
+  tab = try_head_start()
+  tab.click("Hint")
+  wait(pause)
+  expect tab.is_visible("Thinking…") == (pause == 0ms)
+  tab.press("backspace")
+  back_to_maker(tab)
+  wait(200ms)
+  tab.click("Back to the game")
+  expect tab.count(css(".hint")) == 0 and tab.is_visible("Type one of your words.")
+  spell(tab, "CARPET PUFFIN WHISKER")
+  expect ending(tab) == "3 chicks hatched!"
+}
+
+test "on a phone, a trial opens with its heading, the way back and the beach in sight" {
+  set_time_limit(120s)
+  (width, height) = each((320, 480), (390, 800), (568, 280))
+  tab = open_phone(width, height)
+  open_maker(tab)
+  tab.type("Name", "W".repeat(24))
+  try_it(tab)
+  expect not tab.overflows_horizontally(css("html"))
+  for part in [css("h1"), "Back to the maker", css(".stage")] {
+    box = tab.bounding_box(part)
+    expect box.y >= 0.0 and box.y + box.height <= F64(height)
+  }
+
+  // A long name is cut short, and this leaves room for the word before it.
+  expect tab.has_text(css("h1"), "Trial: W") and tab.bounding_box(css("h1")).width > 80.0
+}
