@@ -29,6 +29,15 @@ pub fn press_keys(tab: BrowserTab, keys: Str) {
   for key in keys.words() { tab.press(key) }
 }
 
+pub fn tab_to(tab: BrowserTab, target: Str, key: Str = "tab") {
+  for _ in 0..40 {
+    if tab.is_focused(target) { return }
+    tab.press(key)
+  }
+
+  panic("Tab never reaches {target}")
+}
+
 // Types each of these words, and presses Enter after it.
 pub fn spell(tab: BrowserTab, words: Str) {
   for word in words.words() {

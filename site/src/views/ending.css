@@ -14,11 +14,11 @@ ul { margin: 0; padding: 0; list-style: none }
 li { display: flex; align-items: center; gap: 10px; margin: 4px 0; color: var(--faint); font-size: 1rem }
 li :global(svg) { flex: none; width: 22px; height: 22px }
 li.done { color: var(--lure); font-weight: 600 }
-button { min-height: 42px; font-size: 1rem }
+.ending :global(button) { min-height: 42px; font-size: 1rem }
 
 @media (max-width: 820px), (max-height: 500px) {
   .ending { flex-flow: row wrap; gap: 4px 8px; padding: 8px 12px 12px }
   h2, ul, p { width: 100% }
   h2 { font-size: 1.3rem }
-  button { flex: 1 }
+  .ending :global(button) { flex: 1 }
 }

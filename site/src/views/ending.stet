@@ -3,12 +3,17 @@ import icons { Icon }
 import widgets/toasts
 import ../link
 import ../session
+import ./trial { BackToMaker }
 
 pub view Ending(on.browse) {
   feats = session.feats
 
   <section class="ending">
-    if feats.is_saved {
+    if feats.is_saved and session.is_trial {
+      <h2>"It works"</h2>
+      <p>{words_and_par()}</p>
+      <TryAgain/>
+    } else if feats.is_saved {
       <h2>"{feats.chicks().with_noun("chick", "chicks")} hatched!"</h2>
       <ul>
         <Feat is_done={feats.is_saved}>"Lead the fox into the dunes"</Feat>
@@ -32,11 +37,18 @@ pub view Ending(on.browse) {
           "Rehearse a word before you type it, to see how near the eggs it takes him."
         }
       </p>
-      <button class="primary" autofocus on.click={session.move_on(session.level)}>
-        "Try again"
-      </button>
+      <TryAgain/>
     }
+    if session.is_trial { <BackToMaker/> }
   </section>
+}
+
+view TryAgain() {
+  <button class="primary" autofocus on.click={session.move_on(session.level)}>"Try again"</button>
+}
+
+fn words_and_par() -> Text {
+  "{session.game.turns.size.with_noun("word", "words")}, par {session.level.par}"
 }
 
 view Feat(is_done: Bool, children: view()) {
@@ -53,11 +65,10 @@ view Feat(is_done: Bool, children: view()) {
 fn copy_result() {
   (level, chicks) = (session.level, session.feats.chicks())
   brood = "🐣".repeat(chicks) + "🥚".repeat(3 - chicks)
-  words = session.game.turns.size.with_noun("word", "words")
 
   // A name from a link that was written by hand could have a line break in it.
   name = level.name.lines().join(" ")
-  var result = "The Broken Wing Trick: {name}\n{brood} {words}, par {level.par}"
+  var result = "The Broken Wing Trick: {name}\n{brood} {words_and_par()}"
   if level.is_made { result.add("\n{link.to(level)}") }
   if await Clipboard.write(result) {
     toasts.show("Copied.", kind: :success)

@@ -1,7 +1,7 @@
 import test_tabs { BrowserTab, css, wait }
 import ../helpers {
   choose_beach, copy_link, head_start, made_beaches, open_game, open_maker, open_phone, path_of,
-  press_keys, scene, type_letters, verdict,
+  press_keys, scene, tab_to, type_letters, verdict,
 }
 import ../rules/levels { levels }
 
@@ -33,15 +33,6 @@ test "a beach can be made with the mouse, while the game waits" {
   expect_head_start_beside_car(tab)
   tab.reload()
   expect_head_start_beside_car(tab)
-}
-
-fn tab_to(tab: BrowserTab, target: Str, key: Str = "tab") {
-  for _ in 0..40 {
-    if tab.is_focused(target) { return }
-    tab.press(key)
-  }
-
-  panic("Tab never reaches {target}")
 }
 
 test "or by keys alone" {

@@ -12,8 +12,8 @@ pub view TryIt(verdict: Ruling) {
   </button>
 }
 
-pub view BackToMaker(...button) {
-  <button on.click={session.end_trial()} ...>
+pub view BackToMaker() {
+  <button on.click={session.end_trial()}>
     <Icon name={icons.arrow_left}/>
     "Back to the maker"
   </button>

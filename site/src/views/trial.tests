@@ -1,7 +1,7 @@
-import test_tabs { BrowserTab, css, wait }
+import test_tabs { BrowserTab, TestColor, css, wait }
 import ../helpers {
-  ending, guess, made_beaches, open_game, open_maker, open_phone, press_keys, scene, spell, steps,
-  turns, type_letters, typed, verdict,
+  choose_made, shows, tab_to, ending, guess, made_beaches, open_game, open_maker, open_phone,
+  press_keys, scene, spell, steps, turns, type_letters, typed, verdict,
 }
 
 with test_tabs
@@ -37,6 +37,139 @@ fn trial(tab: BrowserTab) -> Text {
 }
 
 const fresh_trial = "Trial: Head Start, 0 words, par 2 [] Your eggs 4"
+
+fn expect_it_works(tab: BrowserTab, count: Str) {
+  expect ending(tab) == "It works" and tab.texts(css(".ending p")) == [count]
+  expect tab.texts(css(".ending button")) == ["Try again", "Back to the maker"]
+  expect not tab.has_text(css("main"), "chick")
+}
+
+fn expect_head_start_in_maker(tab: BrowserTab) {
+  expect tab.attribute("The fox", "aria-description") == "Row 7, cell 7"
+  expect tab.value("Name") == "Head Start" and verdict(tab) == "Par 2"
+}
+
+fn expect_nothing_made_or_hatched(tab: BrowserTab) {
+  expect made_beaches(tab).is_empty()
+  tab.click("Beaches")
+  expect tab.is_visible("0 of 36 chicks hatched") and tab.stored_keys(:local).is_empty()
+}
+
+test "a trial that's won says so, and leaves nothing behind" {
+  set_time_limit(120s)
+  tab = try_head_start()
+  expect trial(tab) == fresh_trial
+  spell(tab, "CARPET")
+  type_letters(tab, "WH")
+  expect trial(tab) == "Trial: Head Start, 1 word, par 2 [WH] WHISK 8"
+  spell(tab, "ISKER")
+  expect_it_works(tab, "2 words, par 2")
+  tab.click(css(".ending button", text: "Back to the maker"))
+  expect_head_start_in_maker(tab)
+  tab.click("Back to the game")
+  expect_nothing_made_or_hatched(tab)
+}
+
+test "the same by keys alone" {
+  set_time_limit(180s)
+  tab = open_game()
+  for control in ["Beaches", "Make a beach"] {
+    tab_to(tab, control)
+    tab.press("enter")
+  }
+
+  tab_to(tab, "The fox")
+  tab.press("right")
+  expect verdict(tab) == "Par 2"
+  tab_to(tab, "Name")
+  press_keys(tab, "shift+h e a d space shift+s t a r t tab tab enter")
+  expect trial(tab) == fresh_trial and tab.is_focused(css("#game"))
+  press_keys(tab, "c a r p e t enter w h")
+  expect trial(tab) == "Trial: Head Start, 1 word, par 2 [WH] WHISK 8"
+  spell(tab, "ISKER")
+  expect_it_works(tab, "2 words, par 2")
+  press_keys(tab, "tab enter")
+  expect_head_start_in_maker(tab)
+  press_keys(tab, "tab enter")
+  expect_nothing_made_or_hatched(tab)
+}
+
+fn tap_keys(tab: BrowserTab, keys: Str) {
+  for key in keys.words() { tab.tap(css(".keyboard button", text: key)) }
+}
+
+test "the same by touch" {
+  set_time_limit(180s)
+  tab = open_phone(390, 800)
+  for control in ["Beaches", "Make a beach", "The fox", "Move right"] { tab.tap(control) }
+  tab.type("Name", "Head Start")
+  wait(200ms)
+  tab.tap("Try it")
+  expect trial(tab) == fresh_trial
+  tap_keys(tab, "C A R P E T Enter W H")
+  expect trial(tab) == "Trial: Head Start, 1 word, par 2 [WH] WHISK 8"
+  tap_keys(tab, "I S K E R Enter")
+  expect_it_works(tab, "2 words, par 2")
+  tab.tap(css(".ending button", text: "Back to the maker"))
+  expect_head_start_in_maker(tab)
+  tab.tap("Back to the game")
+  expect_nothing_made_or_hatched(tab)
+}
+
+// The nest's center is at (260, 476), and its eggs are the only pale blue things near it.
+test "no egg hatches in the picture, and a win over par can be tried again" {
+  set_time_limit(120s)
+  tab = try_head_start()
+  spell(tab, "CARPET PUFFIN WHISKER")
+  expect_it_works(tab, "3 words, par 2")
+  wait(3s)
+  for (x, y) in [(256.0, 465.0), (243.0, 478.0), (271.0, 478.0)] {
+    expect shows(tab, TestColor { r: 223, g: 240, b: 232 }, x, y, length: 6)
+  }
+
+  tab.click("Try again")
+  expect trial(tab) == fresh_trial
+}
+
+test "a trial gives a beach no best result, and doesn't better the one that it has" {
+  set_time_limit(180s)
+  tab = try_head_start()
+  spell(tab, "CARPET WHISKER")
+  back_to_maker(tab)
+  tab.click("Save")
+  tab.click("Back to the game")
+  expect made_beaches(tab) == ["Head Start Par 2, 0 chicks"]
+  choose_made(tab, 1)
+  spell(tab, "CARPET PUFFIN WHISKER")
+  expect ending(tab) == "2 chicks hatched!"
+  open_maker(tab)
+  try_it(tab)
+  expect trial(tab) == fresh_trial and tab.count(css(".ending")) == 0
+  spell(tab, "CARPET WHISKER")
+  expect_it_works(tab, "2 words, par 2")
+  back_to_maker(tab)
+  tab.click("Back to the game")
+  expect ending(tab) == "2 chicks hatched!" and made_beaches(tab) == ["Head Start Par 2, 2 chicks"]
+}
+
+test "a trial that's lost can be tried again, and each Try it begins afresh" {
+  set_time_limit(120s)
+  tab = open_maker_on_first_visit()
+  try_it(tab)
+  type_letters(tab, "ZZZ")
+  expect ending(tab) == "He found the nest"
+  expect tab.has_text(css(".ending"), "Rehearse a word before you type it")
+  expect tab.texts(css(".ending button")) == ["Try again", "Back to the maker"]
+  tab.click("Try again")
+  expect trial(tab) == "Trial: First Flutter, 0 words, par 3 [] Your eggs 3"
+  type_letters(tab, "CAR")
+  back_to_maker(tab)
+  tab.focus("The fox")
+  press_keys(tab, "left left")
+  try_it(tab)
+  expect trial(tab) == "Trial: First Flutter, 0 words, par 4 [] Your eggs 2"
+  expect tab.stored_keys(:local).is_empty()
+}
 
 test "a trial has hints, free moves and Start over, and no Backspace" {
   tab = try_head_start()
