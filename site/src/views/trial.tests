@@ -1,8 +1,10 @@
 import test_tabs { BrowserTab, TestColor, css, wait }
 import ../helpers {
-  choose_made, shows, tab_to, ending, guess, made_beaches, open_game, open_maker, open_phone,
-  press_keys, scene, spell, steps, turns, type_letters, typed, verdict,
+  choose_made, head_start, open_link, open_with_saved, shows, tab_to, ending, guess, made_beaches,
+  open_game, open_maker, open_phone, press_keys, scene, spell, steps, turns, type_letters, typed,
+  verdict,
 }
+import ../rules/helpers as rules { flutter_design, slowest_design }
 
 with test_tabs
 
@@ -292,4 +294,67 @@ test "on a phone, a trial opens with its heading, the way back and the beach in 
 
   // A long name is cut short, and this leaves room for the word before it.
   expect tab.has_text(css("h1"), "Trial: W") and tab.bounding_box(css("h1")).width > 80.0
+}
+
+test "a link leaves a trial alone until Play, which makes no game of it" {
+  set_time_limit(120s)
+  link = "/#{head_start().to_code()}"
+  tab = try_head_start()
+  spell(tab, "CARPET")
+  open_link(tab, link)
+  tab.click("Not now")
+  expect trial(tab) == "Trial: Head Start, 1 word, par 2 [] Your eggs 6"
+  open_link(tab, link)
+  tab.click("Play")
+  expect scene(tab) == "Head Start [] [] Your eggs 4" and not tab.is_visible("Back to the maker")
+  spell(tab, "CARPET")
+  tab.reload()
+  spell(tab, "WHISKER")
+  expect ending(tab) == "3 chicks hatched!"
+}
+
+test "a game that's waiting on a link's own beach carries on, under the link's name" {
+  set_time_limit(120s)
+  tab = open_with_saved([head_start()])
+  choose_made(tab, 1)
+  type_letters(tab, "CA")
+  open_maker(tab)
+  tab.press_in("The fox", "left")
+  try_it(tab)
+  spell(tab, "CARPET PUFFIN")
+  wait(1s)
+  open_link(tab, "/#{flutter_design("Sent Back", 1).to_code()}")
+  tab.click("Play")
+  wait(300ms)
+  expect scene(tab) == "Sent Back [] [CA] CARP 6"
+}
+
+test "a trial leaves the game that another tab is keeping" {
+  set_time_limit(120s)
+  (maker, player) = (try_head_start(), open_game())
+  for letter in ["C", "A", "R"] {
+    type_letters(player, letter)
+    type_letters(maker, "Z")
+  }
+
+  maker.click("Start over")
+  back_to_maker(maker)
+  try_it(maker)
+  maker.reload()
+  expect scene(maker) == "First Flutter [] [CAR] CARP 6"
+}
+
+test "the largest beach can be tried" {
+  set_time_limit(180s)
+  tab = open_with_saved([slowest_design()])
+  choose_made(tab, 1)
+  spell(tab, "BARNYARD")
+  (played, before) = (turns(tab), steps(tab))
+  open_maker(tab)
+  try_it(tab)
+  tab.click("Hint")
+  wait(200ms)
+  expect tab.has_text(css(".hint"), "You're 6 words from safety.")
+  spell(tab, "BARNYARD")
+  expect turns(tab) == played and steps(tab) == before and tab.is_visible("1 word, par 6")
 }
