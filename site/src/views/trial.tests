@@ -358,3 +358,11 @@ test "the largest beach can be tried" {
   spell(tab, "BARNYARD")
   expect turns(tab) == played and steps(tab) == before and tab.is_visible("1 word, par 6")
 }
+
+test "a double click on Back to the maker doesn't go on to drop the beach" {
+  tab = try_head_start()
+  button = tab.bounding_box("Back to the maker")
+  tab.point_at("Back to the maker", button.width - 10.0, button.height / 2.0)
+  tab.double_click("Back to the maker")
+  expect_head_start_in_maker(tab)
+}
