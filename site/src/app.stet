@@ -27,6 +27,14 @@ import ./views/words { Words }
 // and opening the link isn't.
 claim never uses current.begin except [StartOver, beaches.Choice, offer.Play, current.move_on]
 
+// A trial only sets the game aside, and lasts until Back to the maker or a link's Play.
+claim never uses current.begin_trial except [trial.TryIt]
+claim never uses current.end_trial except [BackToMaker, offer.Play]
+
+// Whatever is done during a trial, it isn't kept and changes no best result.
+claim before kept.save(_) { not current.is_trial }
+claim before results.record(_, _) { not current.is_trial }
+
 // Only the player's keys move the fox, so a hint or a rehearsal never does.
 claim never uses current.type_letter except [press, Keyboard]
 claim never uses current.finish_word except [press, Keyboard]

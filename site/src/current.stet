@@ -27,6 +27,7 @@ pub live was_helped = @round.was_helped
 pub fn type_letter(letter: Letter) {
   claim identical(@round.game, with_letter(old @round.game, letter))
   claim @round.level == old @round.level and @round.was_helped == old @round.was_helped
+  claim identical(@waiting, old @waiting)
   claim if not @is_trial { kept.save(round: @round) called }
 
   @round.type_letter(letter)
@@ -36,6 +37,7 @@ pub fn type_letter(letter: Letter) {
 pub fn finish_word() {
   claim identical(@round.game, with_enter(old @round.game))
   claim @round.level == old @round.level and @round.was_helped == old @round.was_helped
+  claim identical(@waiting, old @waiting)
   claim if not @is_trial { kept.save(round: @round) called }
 
   @round.finish_word()
@@ -45,6 +47,7 @@ pub fn finish_word() {
 pub fn note_hint() {
   claim identical(@round.game, old @round.game)
   claim @round.level == old @round.level and @round.was_helped
+  claim identical(@waiting, old @waiting)
   claim if not @is_trial { kept.save(round: @round) called }
 
   @round.note_hint()
@@ -55,6 +58,7 @@ pub fn note_hint() {
 pub fn rename(design: Design) {
   claim identical(@round.game, old @round.game) and @round.was_helped == old @round.was_helped
   claim @round.level == (old @round.level).renamed(@round.level.name)
+  claim identical(@waiting, old @waiting)
 
   @round.rename(design)
 }
@@ -62,6 +66,7 @@ pub fn rename(design: Design) {
 pub fn begin(level: Level) {
   claim identical(@round.game, Game(level.beach))
   claim @round.level == level and not @round.was_helped
+  claim identical(@waiting, old @waiting)
   claim if not @is_trial { kept.save(round: @round) called }
 
   @round = Round(level)
@@ -74,7 +79,12 @@ pub fn move_on(level: Level) -> Bool {
 
   // A win is saved under the level's key, so the level has to change with the game.
   claim identical(@round, if result { Round(level) } else { old @round })
-  claim if result and not @is_trial { kept.save(round: @round) called } else { kept.save never called }
+  claim identical(@waiting, old @waiting)
+  claim if result and not @is_trial {
+    kept.save(round: @round) called
+  } else {
+    kept.save never called
+  }
 
   if @round.game.outcome == :playing { return false }
   begin(level)
@@ -82,11 +92,16 @@ pub fn move_on(level: Level) -> Bool {
 }
 
 pub fn begin_trial(level: Level) {
+  claim identical(@round, Round(level))
+  claim identical(@waiting, some(old @waiting else old @round))
+
   if not @is_trial { @waiting = @round }
   @round = Round(level)
 }
 
 pub fn end_trial() {
+  claim identical(@round, old @waiting else old @round) and not @is_trial
+
   if @waiting.take() is some(round) { @round = round }
 }
 

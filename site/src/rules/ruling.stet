@@ -1,7 +1,7 @@
 // Decides whether a design is playable. This is the only way from a design to a level, whether it
 // comes from the maker, a link or the browser's storage.
 import ./beach { Beach }
-import ./design { Design }
+import ./design { Design, tidying_twice_is_tidying_once }
 import ./flaws { Flaw, longest_name }
 import ./game { Game }
 import ./levels { Level }
@@ -15,6 +15,9 @@ pub type Survey { beach: Beach, par: Int? }
     some(par) => solver.is_par(Game(@beach), par)
     none => solver.wins_take_more_than(Game(@beach), 6)
   }
+
+  // Any two surveys of a beach agree.
+  claim @par == solver.solve(Game(@beach))?.size
 
 pub fn Survey.new(beach: Beach) -> Survey { Survey { beach, par: solver.solve(Game(beach))?.size } }
 
@@ -52,4 +55,18 @@ pub fn level_for(design: Design) -> Level? {
   :needs_survey(beach) = judge(design, []) else return none
   :playable(level) = judge(design, [Survey(beach)]) else return none
   level
+}
+
+// A trial plays the level that the maker has judged. Save stores that level's design, which is
+// judged again before it's played, perhaps on another visit and with other surveys.
+pub proof fn a_beach_is_saved_as_it_was_tried(design: Design, surveys: [Survey], later: [Survey]) {
+  claim if judge(design, surveys) is :playable(tried) {
+    match judge(Design.of(tried), later) {
+      :playable(saved) => saved == tried
+      :needs_survey(beach) => beach == tried.beach
+      :flawed(_) => false
+    }
+  }
+
+  tidying_twice_is_tidying_once(design)
 }
