@@ -174,6 +174,8 @@ The ticket left these open:
 - The order in which pieces were added makes no difference. Two made beaches share a result just
   when their layouts are the same. None shares one with a built-in beach or a tide, given that no
   name of those begins with "made ".
+- Rule 16: a playable beach that's saved and judged again is the very same, with the same par. So
+  its guesses and steps are a trial's. That "Try it" and Save are handed that beach is only tested.
 - Saving a layout that's in My beaches adds no second entry, and saving or removing one loses no
   other.
 
@@ -184,12 +186,15 @@ The ticket left these open:
   This rests on current.stet, the one file that can change the game. A function that's added there
   isn't covered until it has a claim of its own. A link's Play is the choice of a beach. The maker,
   Remove and the opening of a link aren't, so they can't take back a letter.
+- Only "Try it" begins a trial, as a new game, and only "Back to the maker" or a link's Play ends
+  one. The game that waited then comes back exactly as it was, and a hint that it took still counts.
+- During a trial, no best result is recorded and what's kept isn't written.
 - Only Save and a link's Play add to My beaches, a beach is removed only after a yes, and only the
   game's keys can record a result.
 - What's kept is read only as the page opens, so neither it nor another tab can change the game on
   the screen. Only the keys, Hint, Start over and the choice of a beach can write it.
-- Each change to the game asks the browser to keep it as it now is, and that touches no best result.
-  Only a new game forgives a hint.
+- Outside a trial, each change to the game asks the browser to keep it as it now is, and that
+  touches no best result. Only a new game forgives a hint.
 - Part of rule 7. Until he gives up, the bubble's words are his guess. Each frame of the scene draws
   the bubble, after any rehearsal, and passes it those words to write. Wherever he is on the grid,
   the place that's worked out for it is above him and wholly inside the picture, for up to 40
@@ -221,6 +226,9 @@ The ticket left these open:
 - The maker's controls, by mouse, keys and touch, and what it and My beaches show. That a link's
   text gets into the address and out again, and that a win is saved and shown for the right beach.
   Saving from two tabs, and when storage is full.
+- What a trial's screen and endings show, by mouse, keys and touch, and that no egg hatches in its
+  picture. That the maker's layout and name, and the waiting game's advice, are there afterward.
+  That Save can't be reached from a trial, and that a link's Play ends one before it does the rest.
 
 That the page stays responsive while it works out a par was measured by hand, since a test has no
 real worker. The field that shows a link when the browser won't copy it hasn't been tried.
@@ -234,13 +242,13 @@ The sounds run in the tests, but nobody has listened to them.
 | rules/ | The game, with no vars or views. Start with fox.stet and game.stet |
 | picture/ | What's drawn on the canvas, and the motion by which it catches up with the game |
 | views/ | The parts of the page, each with its styles |
-| current.stet | The game that's being played, and the only code that can change it |
+| current.stet | The game or trial that's being played, and the only code that can change it |
 | kept.stet | Where that game is kept between visits. rules/round.stet has its text |
 | results.stet | The best results, which are saved |
 | my_beaches.stet | The made beaches, which are saved |
 | judging.stet | Works out their pars in a worker. rules/ruling.stet says what's playable |
 | link.stet | A beach in the page's address. rules/design.stet has its text |
-| session.stet | What the player can do: moves, hints, rehearsals and new games |
+| session.stet | What the player can do: moves, hints, rehearsals, new games and trials |
 | app.stet | The page, its keys, and the claims about its handlers |
 
 The page uses Stet's look, icons, dialogs and toasts, and the maker picks stones and words with
