@@ -130,7 +130,10 @@ The ticket left these open:
 
 ## What's proved
 
-**The game.** These hold for every beach and every order of keys, for the code in site/src/rules.
+Most of the proofs are about the rules' own code, in site/src/rules. They don't cover how the page
+calls that code, or how it shows and stores the answers. What's proved about the page comes last.
+
+**The game.** These hold for every beach and every order of keys.
 
 - Rules 1 to 6. A stumble leaves him strictly nearer the nest than he was when the word began, and
   than when it ended.
@@ -140,15 +143,16 @@ The ticket left these open:
   and never off the grid. His trail has every step, from his start to where he stands.
 - He never leaves a stone while the letters still fit it.
 - Once a game is over, neither a letter nor Enter changes it.
-- Rule 8: just when a game hatches no chick, one, two or three, given its par and whether it had a
-  hint. A win with a stumble hatches exactly one.
+- A game hatches just the chicks that rule 8 says, given its par and whether a hint was taken. A win
+  with a stumble hatches exactly one.
 - Recording a result keeps the better of the old and the new, and changes no other beach's.
 
 **Keeping a game.**
 
 - The text that's written for an unfinished game reads back as that very game, with the same
-  letters, words, tracks, scratches and hint, so long as its beach is found again. Finding it is
-  only tested. A game that's over has no text.
+  letters, words, tracks and scratches, so long as its beach is found again. Finding it is only
+  tested. A hint that was taken still counts, though its advice isn't kept. A game that's over has
+  no text.
 - No text, however damaged, reads as a game that's over, or as other moves than it lists. That's
   checked on every read. Damage that happens to spell another legal game can't be noticed.
 
@@ -157,48 +161,54 @@ The ticket left these open:
 - The game that the solver or a rehearsal foresees for a word is the one that typing it gives.
 - The solver's plan wins, and no shorter list of listed words does. If it finds none, there's none
   within the number of words that it looks ahead.
-- A hint's word begins a list of as many listed words as it says, which wins. If it says to give a
-  word up, he can still be led off afterward. It says to start over only if the solver finds no plan.
-- That's so for as long as the hint is offered, whatever has been typed since it was asked for.
+- If a hint names a word and a number, that many listed words win, beginning with that one. If it
+  says to give a word up, he can still be led off afterward. It says to start over only if the
+  solver finds no plan.
+- A hint stays true for as long as it's offered, whatever has been typed since it was asked for.
 - Every daily beach can be won in its par of four listed words. That one is found for every date
   is only tested.
 
-**Made beaches.** These are about the code in site/src/rules, too.
+**Made beaches.**
 
 - Every made beach that can be played has its true par, of at most six. No code can make one with
   another par, such as an earlier layout's.
 - Rule 11, both ways: a beach that's judged playable keeps every part of it, and one that's refused
   breaks some part. Which stones and words are on offer is only tested.
-- The text in a link reads back as the same name and layout. Judging a beach changes only the order
-  of its pieces and the spaces around its name, and a second judging changes nothing.
-- The order in which pieces were added makes no difference. Two made beaches share a result just
-  when their layouts are the same. None shares one with a built-in beach or a tide, given that no
-  name of those begins with "made ".
+- The text in a link reads back as the same name and layout.
+- Sorting a beach's pieces loses none, and gives the same layout whatever order they were added in.
+  Before a beach is judged, its pieces are sorted and its name is trimmed. That this step does both,
+  and changes nothing else, is only tested.
+- Two made beaches share a result just when their sorted layouts are the same. None shares one with
+  a built-in beach or a tide, given that no name of those begins with "made ".
 - Rule 16: a playable beach that's saved and judged again is the very same, with the same par. So
   its guesses and steps are a trial's. That "Try it" and Save are handed that beach is only tested.
 - Saving a layout that's in My beaches adds no second entry, and saving or removing one loses no
-  other.
+  other. That takes the saved list to be readable. If one entry isn't, the list shows as empty.
 
 **The page.** Claims about a page are experimental, and assume that Stet runs it as its model says.
+They say which controls can reach the functions that change the game and the saves, in current.stet,
+kept.stet, results.stet and my_beaches.stet. They wouldn't notice a new function there, or code that
+used the browser's storage directly.
 
-- Rule 3, for every handler and timer. Only Start over and the choice of a beach can drop a game
-  that's being played, and only the keyboard or the game's own keys can type a letter or end a word.
-  This rests on current.stet, the one file that can change the game. A function that's added there
-  isn't covered until it has a claim of its own. A link's Play is the choice of a beach. The maker,
-  Remove and the opening of a link aren't, so they can't take back a letter.
+- Rule 3: only Start over and the choice of a beach, which includes a link's Play, can drop your
+  game while it's being played. So the maker, Remove and opening a link can't take back a letter.
+  That choosing the beach you're already on keeps its game is only tested.
+- Only the keyboard or the game's own keys can type a letter, end a word or record a result.
 - Only "Try it" begins a trial, as a new game, and only "Back to the maker" or a link's Play ends
   one. The game that waited then comes back exactly as it was, and a hint that it took still counts.
-- During a trial, no best result is recorded and what's kept isn't written.
-- Only Save and a link's Play add to My beaches, a beach is removed only after a yes, and only the
-  game's keys can record a result.
-- What's kept is read only as the page opens, so neither it nor another tab can change the game on
-  the screen. Only the keys, Hint, Start over and the choice of a beach can write it.
-- Outside a trial, each change to the game asks the browser to keep it as it now is, and that
-  touches no best result. Only a new game forgives a hint.
-- Part of rule 7. Until he gives up, the bubble's words are his guess. Each frame of the scene draws
-  the bubble, after any rehearsal, and passes it those words to write. Wherever he is on the grid,
-  the place that's worked out for it is above him and wholly inside the picture, for up to 40
-  letters. The proof stops at those words and that place, and says nothing of the pixels.
+- During a trial, no best result is recorded and the kept game isn't written.
+- Only Save and a link's Play add to My beaches, and a beach is removed only after a yes. That it's
+  the beach that was asked about isn't proved.
+- The kept game is read only as the page opens, so neither it nor another tab can change the game on
+  the screen. Only the keys, Hint, Start over, the choice of a beach and a new game after an ending
+  can write it.
+- Outside a trial, each letter, word, hint and new game asks the browser to keep the game as it now
+  is, and that touches no best result. Renaming its beach doesn't ask. Only a new game forgives a
+  hint.
+- Part of rule 7. Until he gives up, the bubble's words are his guess. Whenever the scene is drawn,
+  so is the bubble, on top of any rehearsal. The place that's worked out for it is above him and
+  wholly inside the picture, wherever he is on the grid. That the scene is kept up to date, and what
+  its pixels show, are only tested.
 
 ## What's only tested
 
