@@ -54,3 +54,74 @@ I tried each of these. README.md allows or mentions them, but they could hurt a 
   back to hatch three chicks. Start over allows much the same.
 - **A hint freezes the page on a slow beach.** On the one that README.md times at 0.6 seconds, it
   took 1.5 here. In the middle of a word on another that I found, it took 2.4 to 3.6.
+
+## 2027-01-09, a second review, at c3a7649
+
+The code is as it was, so the two bugs above still stand. I looked where that review didn't, on the
+built site in Chromium. All touch was emulated.
+
+- The beaches' tips against a search of my own, typing with two thumbs, a reset of the graphics,
+  storage that fills and then has room, and the maker's lists of stones and words.
+- I found nothing wrong with two years of tides (the slowest opened in 0.4 seconds), four time
+  zones, winning The Old Fox on 13 sizes of touch screen, 2,400 random drags, fingers and keys in
+  the maker, a worker that won't load, blocked storage, Back from another page, an offer in dark
+  mode, or links with a query or huge numbers.
+
+### Bugs
+
+**1. On a phone, two taps that overlap type neither letter.** That's how quick thumbs type.
+
+- Input: a touch screen of 390 by 800, on First Flutter. Tap C and A. Put one thumb on R, put the
+  other on P just before the first lifts, and lift that too. Tap E, T and Enter.
+- Right: CARPET is played, and he's 5 steps from the nest. Each key was pressed and let go, in
+  order, and by rule 2 each letter moves him. With a gap between the two taps, both count.
+- Seen: R and P are both dropped, with no notice. The word is "CAET unlisted: free move", and he's 2
+  steps from the nest. Letters can't be taken back, so that game can now hatch one chick at most.
+
+**2. Twin Dunes says "Either dune will do", but no game can be won in the right-hand one.**
+
+- Input: choose Twin Dunes, and follow its tip toward the dune on the right, which is the nearer to
+  the fox and has LIME in it.
+- Right: some way of playing wins there, or else the tip doesn't say so.
+- Seen: none does. My model of the rules went through all 1,379,072 positions that can arise between
+  words, with every stumble and no limit on words, and each win was in the left dune. The page agrees
+  as far as it looks: remove Dune 1 in the maker, and it says "It can't be won in 6 listed words or
+  fewer."
+
+**3. On a phone, a double tap on a word in the maker's list moves the chosen piece.** It's like the
+first bug above, but by another control, and at the size that was fine there.
+
+- Input: a touch screen of 390 by 800. Open the maker on First Flutter, and tap the fox and then
+  "Add a word". Tap BUNCH twice, at (297, 199), 80 or 250 ms apart.
+- Right: BUNCH is listed, and the fox is still at row 7, cell 6, as he is after one tap.
+- Seen: he's at row 7, cell 12, and the maker says "The fox is in the dunes." There's no undo.
+
+**4. The dunes vanish when the browser resets its graphics,** as it does if the GPU's process dies.
+
+- Input: run Chromium with canvases on the GPU (`--use-angle=swiftshader --ignore-gpu-blocklist
+  --enable-unsafe-swiftshader --enable-gpu-rasterization`), and type CAR on First Flutter. Send
+  DevTools' `Browser.crashGpuProcess`, wait for the canvases to be restored, and play on.
+- Right: the whole picture comes back, since the dunes are the goal.
+- Seen: the fox, nest and stones come back on bare sand, with no dunes or cells. Two words and 20
+  seconds later they were still missing, and a reload brought them back. A maker that was open
+  showed nothing but its dune's number.
+
+**5. After one failed save, a tab can go on refusing to save when there's room.** This one is rare,
+and the page does say that it hasn't saved.
+
+- Input: fill the storage, win First Flutter, and free the storage. Win Second Thoughts in another
+  tab. Back in the first, win Once Bitten with SHEET, MONKEY, SHEET, and reload.
+- Right: Once Bitten's three chicks are kept, since the browser will save them now.
+- Seen: "Your changes couldn't be saved on this device", and only Second Thoughts has chicks.
+- My beaches does the same. After one "Not saved", free the storage and save a beach in another tab.
+  Each Save in the first then says "Not saved". With no other tab, the next Save works.
+
+### For the owner to decide
+
+- **Start over can be just above the keys, and doesn't ask.** On The Old Fox at 667 by 375, a tap 5
+  pixels above the O key threw away two words and four letters.
+- **Notices cover a phone's keys.** At 390 by 800, a refused link's hides 16 of them, Enter too, for
+  15 seconds unless it's closed. The top row still types, so tapping out CARPET gave RPE, and lost.
+  "Copied." hides seven, and is still there after "Next beach".
+- **A tap on the beach to close the maker's list of words also moves the chosen piece.** On a phone
+  the list lies over the beach, and a stone that has just been added is still chosen.
