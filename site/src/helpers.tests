@@ -29,6 +29,13 @@ pub fn press_keys(tab: BrowserTab, keys: Str) {
   for key in keys.words() { tab.press(key) }
 }
 
+// One of the keys that a touch screen gets.
+pub fn screen_key(name: Str) -> Text { css(".keyboard button", text: name) }
+
+pub fn tap_keys(tab: BrowserTab, keys: Str) {
+  for key in keys.words() { tab.tap(screen_key(key)) }
+}
+
 pub fn tab_to(tab: BrowserTab, target: Str, key: Str = "tab") {
   for _ in 0..40 {
     if tab.is_focused(target) { return }

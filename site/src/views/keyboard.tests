@@ -1,5 +1,7 @@
 import test_tabs { BrowserTab, css, wait }
-import ../helpers { choose_beach, guess, open_phone, spell, turns, type_letters, typed }
+import ../helpers {
+  choose_beach, guess, open_phone, screen_key, spell, steps, tap_keys, turns, type_letters, typed,
+}
 
 with test_tabs
 
@@ -12,6 +14,58 @@ test "a word can be rehearsed and played by touch alone" {
   expect typed(tab) == "CAR" and guess(tab) == "CARP" and tab.texts(css(".useful")) == ["P"]
   for letter in ["P", "E", "T", "Enter"] { tab.tap(css(".keyboard button", text: letter)) }
   expect turns(tab) == ["CARPET"]
+}
+
+fn hold(tab: BrowserTab, key: Str, finger: Int) {
+  tab.finger_down(screen_key(key), 15.0, 20.0, finger: finger)
+}
+
+test "two taps that overlap both count" {
+  tab = open_phone(390, 800)
+  tap_keys(tab, "C A")
+  hold(tab, "R", 1)
+  hold(tab, "P", 2)
+  tab.finger_up(finger: 1)
+  tab.finger_up(finger: 2)
+  tap_keys(tab, "E T Enter")
+  expect turns(tab) == ["CARPET"] and steps(tab) == "5"
+}
+
+test "a whole word counts when each key is pressed before the last is lifted" {
+  tab = open_phone(390, 800)
+  hold(tab, "C", 1)
+  for i, key in ["A", "R", "P", "E", "T", "Enter"] {
+    hold(tab, key, 2 - i % 2)
+    tab.finger_up(finger: 1 + i % 2)
+  }
+
+  tab.finger_up(finger: 1)
+  expect turns(tab) == ["CARPET"] and typed(tab) == "" and steps(tab) == "5"
+}
+
+test "keys count in the order that they were pressed, and are kept so" {
+  tab = open_phone(390, 800)
+  tap_keys(tab, "C")
+  hold(tab, "A", 1)
+  hold(tab, "R", 2)
+  tab.finger_up(finger: 2)
+  tab.finger_up(finger: 1)
+  expect typed(tab) == "CAR" and guess(tab) == "CARP" and steps(tab) == "6"
+  tab.reload()
+  expect typed(tab) == "CAR" and guess(tab) == "CARP" and steps(tab) == "6"
+  expect turns(tab).is_empty()
+}
+
+test "a swipe from a key types nothing, and a double tap types twice" {
+  tab = open_phone(390, 800)
+  hold(tab, "C", 1)
+  tab.finger_move(screen_key("C"), 15.0, -100.0)
+  tab.finger_up()
+  expect typed(tab) == "" and steps(tab) == "3"
+  tap_keys(tab, "P U F")
+  wait(100ms)
+  tap_keys(tab, "F")
+  expect typed(tab) == "PUFF" and steps(tab) == "7"
 }
 
 test "the beach, the guess, the words and the keys are all on the screen at once" {

@@ -1,7 +1,7 @@
 import test_tabs { BrowserTab, TestColor, css, wait }
 import ../helpers {
   choose_made, head_start, open_link, open_with_saved, shows, tab_to, ending, guess, made_beaches,
-  open_game, open_maker, open_phone, press_keys, scene, spell, steps, turns, type_letters, typed,
+  open_game, open_maker, open_phone, press_keys, scene, spell, steps, tap_keys, turns, type_letters, typed,
   verdict,
 }
 import ../rules/helpers as rules { flutter_design, slowest_design }
@@ -94,10 +94,6 @@ test "the same by keys alone" {
   expect_head_start_in_maker(tab)
   press_keys(tab, "tab enter")
   expect_nothing_made_or_hatched(tab)
-}
-
-fn tap_keys(tab: BrowserTab, keys: Str) {
-  for key in keys.words() { tab.tap(css(".keyboard button", text: key)) }
 }
 
 test "the same by touch" {
