@@ -2,6 +2,8 @@ import test_tabs { BrowserTab, css, wait }
 import ../helpers {
   choose_beach, guess, open_phone, screen_key, spell, steps, tap_keys, turns, type_letters, typed,
 }
+import ../rules/game { Game }
+import ../rules/levels { levels }
 
 with test_tabs
 
@@ -66,6 +68,66 @@ test "a swipe from a key types nothing, and a double tap types twice" {
   wait(100ms)
   tap_keys(tab, "F")
   expect typed(tab) == "PUFF" and steps(tab) == "7"
+}
+
+// A tap may roll a little, or last a long time. The other two type nothing.
+type Gesture = tap | rolling_tap | long_tap | swipe | swipe_and_return
+
+// Where a finger lands. A hand that's holding the phone can touch the beach too.
+table Spot | key: Str? {
+  e        | "E"
+  r        | "R"
+  z        | "Z"
+  enter    | "Enter"
+  beach    | none
+}
+
+type Finger = Int where 1 <= it <= 3
+data Touch { finger: Finger, spot: Spot, gesture: Gesture }
+type Touches = List<Touch> where it.size <= 6
+
+fn Touch.target(self) -> Text {
+  if @spot.key is some(key) { screen_key(key) } else { css("#scene") }
+}
+
+fn Touch.finish(self, tab: BrowserTab) {
+  match @gesture {
+    :tap => {}
+    :rolling_tap => tab.finger_move(@target(), 20.0, 14.0, finger: @finger)
+    :long_tap => wait(1s)
+    :swipe | :swipe_and_return => tab.finger_move(@target(), 15.0, -20.0, finger: @finger)
+  }
+
+  if @gesture == :swipe_and_return { tab.finger_move(@target(), 15.0, 20.0, finger: @finger) }
+  tab.finger_up(finger: @finger)
+}
+
+// A finger stays down until it's needed again, so the touches overlap and lift in any order.
+test "however fingers overlap, each tap on a key counts once, in order" (touches: Touches) {
+  set_time_limit(300s)
+  tab = open_phone(390, 800)
+  type_letters(tab, "WHISK")
+  var held = List<Touch>()
+  for touch in touches {
+    if held.find_where(other => other.finger == touch.finger) is some(i) {
+      held.remove(i).finish(tab)
+    }
+
+    tab.finger_down(touch.target(), 15.0, 20.0, finger: touch.finger)
+    held.push(touch)
+  }
+
+  for touch in held.sorted_by(touch => touch.finger) { touch.finish(tab) }
+
+  var game = Game(levels[0].beach)
+  for letter in "WHISK".bytes { game.type_letter(letter) }
+  for touch in touches.filter(touch => touch.gesture is :tap | :rolling_tap | :long_tap) {
+    key = touch.spot.key else continue
+    if key == "Enter" { game.finish_word() } else { game.type_letter(key[0]) }
+  }
+
+  expect typed(tab) == game.typed
+  expect turns(tab).map(turn => Text(turn.cut(' ').0)) == game.turns.map(turn => turn.word)
 }
 
 test "the beach, the guess, the words and the keys are all on the screen at once" {
