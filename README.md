@@ -128,6 +128,13 @@ The ticket left these open:
   just as it would with no trial.
 - A reload during a trial drops changes that weren't saved, as it does in the maker.
 
+### Fingers and screens
+
+20. **Each tap on a key counts once,** in the order in which the keys were pressed, whichever finger
+    lifts first. A finger that slides more than 15 pixels is swiping, and types nothing. So a tap
+    waits for any finger that's still on an earlier key. The second half of a double tap on a button
+    that gave way to the keys types nothing.
+
 ## What's proved
 
 Most of the proofs are about the rules' own code, in site/src/rules. They don't cover how the page
@@ -185,6 +192,10 @@ calls that code, or how it shows and stores the answers. What's proved about the
 - Saving a layout that's in My beaches adds no second entry, and saving or removing one loses no
   other. That takes the saved list to be readable. If one entry isn't, the list shows as empty.
 
+**A phone's keys.** Presses that are waiting come out in the order that they went in, once each, and
+as soon as no earlier one is held. Which finger is on which key, and which presses are dropped as
+swipes, are only tested.
+
 **The page.** Claims about a page are experimental, and assume that Stet runs it as its model says.
 They say which controls can reach the functions that change the game and the saves, in current.stet,
 kept.stet, results.stet and my_beaches.stet. They wouldn't notice a new function there, or code that
@@ -218,6 +229,8 @@ used the browser's storage directly.
   animation keeps him on the grid is tested on generated games.
 - That the panel stays in sight with the keys, and the tiles below his bubble, on 32 sizes of touch
   screen from 320 by 480 and 568 by 280 up. The beach is in sight too until the page is scrolled.
+- Rule 20, with up to three fingers that tap, roll, rest and swipe, in orders that are drawn at
+  random. All touch was emulated.
 - The rest of what the page does: which key makes which move, getting back to a word from each
   button, noting that a hint was taken, saving a win and nothing else, and the lists and figures.
 - That the browser gives a kept game back: after a reload, on a later day, with three tabs, when
@@ -258,6 +271,7 @@ The sounds run in the tests, but nobody has listened to them.
 | my_beaches.stet | The made beaches, which are saved |
 | judging.stet | Works out their pars in a worker. rules/ruling.stet says what's playable |
 | link.stet | A beach in the page's address. rules/design.stet has its text |
+| double_tap.stet | Notices a second tap that lands on what the first uncovered |
 | session.stet | What the player can do: moves, hints, rehearsals, new games and trials |
 | app.stet | The page, its keys, and the claims about its handlers |
 

@@ -1,6 +1,7 @@
 // What the page tests share.
 import json
 import test_tabs { BrowserTab, TestColor, css, open_blank_tab, open_tab, wait }
+import ./picture/layout { Point }
 import ./rules/design { Design }
 import ./rules/helpers { flutter_design }
 import ./rules/shelf { Shelf }
@@ -34,6 +35,24 @@ pub fn screen_key(name: Str) -> Text { css(".keyboard button", text: name) }
 
 pub fn tap_keys(tab: BrowserTab, keys: Str) {
   for key in keys.words() { tab.tap(screen_key(key)) }
+}
+
+pub fn middle_of(tab: BrowserTab, target: Str) -> Point {
+  box = tab.bounding_box(target)
+  Point { x: box.x + box.width / 2.0, y: box.y + box.height / 2.0 }
+}
+
+// Taps whatever is at this point of the window.
+pub fn tap_at(tab: BrowserTab, point: Point) {
+  page = tab.bounding_box(css("html"))
+  tab.finger_down(css("html"), point.x - page.x, point.y - page.y)
+  tab.finger_up()
+}
+
+pub fn double_tap_at(tab: BrowserTab, point: Point, gap: Duration = 120ms) {
+  tap_at(tab, point)
+  wait(gap)
+  tap_at(tab, point)
 }
 
 pub fn tab_to(tab: BrowserTab, target: Str, key: Str = "tab") {

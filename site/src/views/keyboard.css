@@ -2,6 +2,7 @@
 .keyboard > div { display: flex; justify-content: center; gap: 4px }
 
 button {
+  position: relative;
   flex: 0 1 calc(10% - 3.6px);
   min-width: 0;
   height: 42px;
@@ -11,9 +12,12 @@ button {
   color: var(--faint);
   font: 700 1.1rem var(--font-letters);
   text-align: center;
-  touch-action: manipulation;
+  touch-action: pan-x pan-y; /* Two thumbs on the keys aren't a pinch. */
   user-select: none;
 }
+
+/* A browser gives the nearest key a first finger that lands in a gap, but not a second. */
+button::before { content: ""; position: absolute; inset: -2.5px -2px }
 
 button:active { translate: 0 2px }
 .useful { background: white; color: var(--ink); box-shadow: 0 2px 0 #c9b68c }

@@ -1,7 +1,10 @@
+import random { Rng }
 import test_tabs { BrowserTab, css, wait }
 import ../helpers {
-  choose_beach, guess, open_phone, screen_key, spell, steps, tap_keys, turns, type_letters, typed,
+  choose_beach, double_tap_at, guess, middle_of, open_maker, tap_at, open_phone, screen_key, spell,
+  steps, tap_keys, turns, type_letters, typed,
 }
+import ../picture/layout { Point }
 import ../rules/game { Game }
 import ../rules/levels { levels }
 
@@ -82,9 +85,7 @@ table Spot | key: Str? {
   beach    | none
 }
 
-type Finger = Int where 1 <= it <= 3
-data Touch { finger: Finger, spot: Spot, gesture: Gesture }
-type Touches = List<Touch> where it.size <= 6
+data Touch { finger: Int, spot: Spot, gesture: Gesture }
 
 fn Touch.target(self) -> Text {
   if @spot.key is some(key) { screen_key(key) } else { css("#scene") }
@@ -102,10 +103,29 @@ fn Touch.finish(self, tab: BrowserTab) {
   tab.finger_up(finger: @finger)
 }
 
-// A finger stays down until it's needed again, so the touches overlap and lift in any order.
-test "however fingers overlap, each tap on a key counts once, in order" (touches: Touches) {
+fn any_touch(edit rng: Rng) -> Touch {
+  Touch {
+    finger: rng.between(1, 3),
+    spot: Spot.all[rng.below(Spot.all.size)],
+    gesture: Gesture.all[rng.below(Gesture.all.size)],
+  }
+}
+
+// The touches are drawn here, since a tab for each generated list would take ten minutes.
+test "however fingers overlap, each tap on a key counts once, in order" {
   set_time_limit(300s)
+  var rng = random.new(each(1, 2, 3))
   tab = open_phone(390, 800)
+  for _ in 0..8 {
+    var touches = List<Touch>()
+    for _ in 0..6 { touches.push(any_touch(edit rng)) }
+    expect_taps_to_count(tab, touches)
+    tab.click("Start over")
+  }
+}
+
+// A finger stays down until it's needed again, so the touches overlap and lift in any order.
+fn expect_taps_to_count(tab: BrowserTab, touches: [Touch]) {
   type_letters(tab, "WHISK")
   var held = List<Touch>()
   for touch in touches {
@@ -128,6 +148,48 @@ test "however fingers overlap, each tap on a key counts once, in order" (touches
 
   expect typed(tab) == game.typed
   expect turns(tab).map(turn => Text(turn.cut(' ').0)) == game.turns.map(turn => turn.word)
+}
+
+test "an interrupted touch types nothing, and holds up no other" {
+  tab = open_phone(390, 800)
+  hold(tab, "Z", 1)
+  hold(tab, "C", 2)
+  tab.finger_up(finger: 2)
+  tab.cancel_touch()
+  tap_keys(tab, "A")
+  expect typed(tab) == "CA"
+}
+
+test "a second finger counts in the gap beside a key, as a first one does" {
+  tab = open_phone(390, 800)
+  hold(tab, "C", 2)
+  key = tab.bounding_box(screen_key("A"))
+  tap_at(tab, Point { x: key.x + key.width + 1.0, y: key.y + key.height + 1.0 })
+  tab.finger_up(finger: 2)
+  expect typed(tab) == "CA"
+}
+
+test "a mouse and a keyboard can press the keys too" {
+  tab = open_phone(390, 800)
+  tap_keys(tab, "P")
+  tab.click(screen_key("U"))
+  tab.double_click(screen_key("F"))
+  tab.press_in(screen_key("I"), "enter")
+  tab.press_in(screen_key("N"), "space")
+  tab.click(screen_key("Enter"))
+  expect turns(tab) == ["PUFFIN"]
+}
+
+test "a double tap on a button that gives way to the keys types nothing" {
+  tab = open_phone(390, 800)
+  open_maker(tab)
+  wait(1s)
+  spot = middle_of(tab, "Try it").moved(-60.0, -10.0)
+  double_tap_at(tab, spot)
+  expect typed(tab) == ""
+  wait(1s)
+  tap_at(tab, spot)
+  expect typed(tab) == "N"
 }
 
 test "the beach, the guess, the words and the keys are all on the screen at once" {
