@@ -54,3 +54,104 @@ test "a double click on a link's Not now moves nothing" {
   tab.double_click("Not now")
   expect fox(tab) == "Row 7, cell 6" and verdict(tab) == "Par 3"
 }
+
+// Every piece and its place, and the stones and words.
+fn layout(tab: BrowserTab) -> List<Text> {
+  var parts = tab.texts(css(".picker h2, .chip"))
+  for i in 0..tab.count(css(".handle")) {
+    handle = css(".handle:nth-of-type({i + 1})")
+    parts.push("{tab.name_of(handle)}: {tab.attribute(handle, "aria-description") else "nowhere"}")
+  }
+
+  parts
+}
+
+type Cover = beaches | trial | offer | not_saved | toast | word_list | stone_list | unwanted_list
+
+// Puts something over the maker, and returns what to press to take it away.
+fn cover_with(tab: BrowserTab, cover: Cover) -> Text {
+  match cover {
+    :beaches => {
+      tab.click("Back to the game")
+      wait(1s)
+      tab.click("Beaches")
+      "Make a beach"
+    }
+    :trial => {
+      tab.click("Try it")
+      "Back to the maker"
+    }
+    :offer => {
+      open_link(tab, "/#{head_start().to_code()}")
+      "Not now"
+    }
+    :not_saved => {
+      tab.set_storage_full(true)
+      tab.click("Save")
+      "Close"
+    }
+    :toast => {
+      open_link(tab, "/#beach-oops")
+      "Dismiss"
+    }
+    :word_list | :unwanted_list => {
+      tab.click("Add a word")
+      if cover == :word_list { role(:option, "BUNCH") } else { css("h1") }
+    }
+    :stone_list => {
+      tab.click("Add a stone")
+      role(:option, "BUCKET")
+    }
+  }
+}
+
+fn press_on(tab: BrowserTab, target: Str, is_touch: Bool) {
+  if is_touch { tab.tap(target) } else { tab.click(target) }
+}
+
+test "whatever uncovers the maker, no press changes the layout at once, and each does later" {
+  set_time_limit(180s)
+  cover = Cover.all[each(0..Cover.all.size)]
+  is_touch = each(true, false)
+  tab = if is_touch { open_phone(390, 800) } else { open_game() }
+  open_maker(tab)
+  wait(1s)
+  way_out = cover_with(tab, cover)
+  wait(1s)
+  press_on(tab, way_out, is_touch)
+
+  // Choosing a piece isn't a change.
+  tab.focus("Stone CARP")
+  controls = [css(".board"), "Move right", "Remove", "Add a dune", "Remove: PUFFIN", "Remove: PUFF"]
+  before = layout(tab)
+  for control in controls {
+    wait(50ms)
+    press_on(tab, control, is_touch)
+    expect layout(tab) == before
+  }
+
+  for control in controls {
+    wait(700ms)
+    earlier = layout(tab)
+    press_on(tab, control, is_touch)
+    expect layout(tab) != earlier
+  }
+}
+
+// A new piece is scrolled into sight, which brings something else under the finger.
+test "a double tap on a control that scrolls the maker does no more than one tap" {
+  set_time_limit(180s)
+  (width, height) = each((320, 480), (320, 568), (375, 520))
+  var layouts = List<List<Text>>()
+  for taps in 1..=2 {
+    tab = open_phone(width, height)
+    open_maker(tab)
+    tab.scroll_by(css(".verdict"), 0.0, 2000.0)
+    wait(1s)
+    spot = middle_of(tab, "Add a dune")
+    if taps == 1 { tap_at(tab, spot) } else { double_tap_at(tab, spot) }
+    layouts.push(layout(tab))
+  }
+
+  expect layouts[0] == layouts[1]
+}
