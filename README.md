@@ -134,6 +134,11 @@ The ticket left these open:
     lifts first. A finger that slides more than 15 pixels is swiping, and types nothing. So a tap
     waits for any finger that's still on an earlier key. The second half of a double tap on a button
     that gave way to the keys types nothing.
+21. **For half a second after a tap or click uncovers the maker, no other changes its layout,**
+    wherever it lands. Uncovering is opening the maker, coming back from a trial, or closing a
+    dialog, a list or a notice. The same goes for a second tap in the place of one that scrolled the
+    maker or moved its controls. Keys work meanwhile, and so do the name, Save and Try it. Quick taps
+    on one control all count.
 
 ## What's proved
 
@@ -231,6 +236,7 @@ used the browser's storage directly.
   screen from 320 by 480 and 568 by 280 up. The beach is in sight too until the page is scrolled.
 - Rule 20, with up to three fingers that tap, roll, rest and swipe, in orders that are drawn at
   random. All touch was emulated.
+- Rule 21, by finger and by mouse, for eight ways to uncover the maker and six ways to change it.
 - The rest of what the page does: which key makes which move, getting back to a word from each
   button, noting that a hint was taken, saving a win and nothing else, and the lists and figures.
 - That the browser gives a kept game back: after a reload, on a later day, with three tabs, when
@@ -271,7 +277,7 @@ The sounds run in the tests, but nobody has listened to them.
 | my_beaches.stet | The made beaches, which are saved |
 | judging.stet | Works out their pars in a worker. rules/ruling.stet says what's playable |
 | link.stet | A beach in the page's address. rules/design.stet has its text |
-| double_tap.stet | Notices a second tap that lands on what the first uncovered |
+| double_tap.stet | Drops a second tap that lands on what the first uncovered |
 | session.stet | What the player can do: moves, hints, rehearsals, new games and trials |
 | app.stet | The page, its keys, and the claims about its handlers |
 

@@ -2,6 +2,7 @@ import icons { Icon }
 import widgets/dialog
 import widgets/toasts
 import ./current
+import ./double_tap { DoubleTapGuard }
 import ./kept
 import ./link
 import ./my_beaches
@@ -75,6 +76,7 @@ view Page() {
   }
   <dialog.ConfirmDialog/>
   <toasts.ToastList/>
+  <DoubleTapGuard/>
 }
 
 fn show_maker() {

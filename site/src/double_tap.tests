@@ -9,7 +9,6 @@ with test_tabs
 
 fn choose_the_fox(tab: BrowserTab) {
   open_maker(tab)
-  wait(1s)
   tab.tap("The fox")
 }
 
@@ -115,7 +114,6 @@ test "whatever uncovers the maker, no press changes the layout at once, and each
   is_touch = each(true, false)
   tab = if is_touch { open_phone(390, 800) } else { open_game() }
   open_maker(tab)
-  wait(1s)
   way_out = cover_with(tab, cover)
   wait(1s)
   press_on(tab, way_out, is_touch)

@@ -117,9 +117,13 @@ pub fn choose_made(tab: BrowserTab, number: Int) {
   tab.click(css(".mine li:nth-child({number}) .choice"))
 }
 
+// Waits until another press can't be taken for the second half of a double tap.
+pub fn wait_out_double_tap() { wait(550ms) }
+
 pub fn open_maker(tab: BrowserTab) {
   tab.click("Beaches")
   tab.click("Make a beach")
+  wait_out_double_tap()
 }
 
 // What the maker says of its beach, once it has had time to work that out.

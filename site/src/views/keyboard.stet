@@ -1,7 +1,6 @@
 // The keys for a touch screen. A phone's own keyboard would cover the beach, and offer to correct
 // letters that can't be taken back.
 import browser
-import ../double_tap
 import ../rules/game { Letter }
 import ../rules/presses { Finger, Press, Presses }
 import ../session
@@ -86,10 +85,7 @@ view Keys(letters: Str, on.press: Press) {
 view KeyButton(on.press: Finger?, children: view(), ...button) {
   <button
     class="plain"
-    on.touchstart={
-      if double_tap.is_stray { return }
-      for finger in fingers_of(event.handle) { on.press(finger) }
-    }
+    on.touchstart={for finger in fingers_of(event.handle) { on.press(finger) }}
     on.touchend={prevent_click(touch_event(event.handle))}
     on.click={on.press(none)}
     ...

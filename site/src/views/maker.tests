@@ -1,7 +1,7 @@
 import test_tabs { BrowserTab, css, wait }
 import ../helpers {
   choose_beach, copy_link, head_start, made_beaches, open_game, open_maker, open_phone, path_of,
-  press_keys, scene, tab_to, type_letters, verdict,
+  press_keys, scene, tab_to, type_letters, verdict, wait_out_double_tap,
 }
 import ../rules/levels { levels }
 
@@ -63,6 +63,7 @@ test "or by touch, with a drag or with two taps" {
   for letter in ["C", "A", "R"] { tab.tap(css(".keyboard button", text: letter)) }
   tab.tap("Beaches")
   tab.tap("Make a beach")
+  wait_out_double_tap()
   scale = tab.bounding_box(css(".board")).width / 1000.0
   if is_dragged {
     tab.finger_down(css(".board"), 380.0 * scale, 360.0 * scale)

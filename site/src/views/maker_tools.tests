@@ -1,7 +1,7 @@
 import test_tabs { BrowserTab, css, role, wait }
 import ../helpers {
   choose_beach, choose_made, ending, head_start, made_beaches, open_game, open_list, open_maker,
-  open_phone, open_with_saved, press_keys, spell, type_letters, typed, verdict,
+  open_phone, open_with_saved, press_keys, spell, type_letters, typed, verdict, wait_out_double_tap,
 }
 
 with test_tabs
@@ -69,6 +69,7 @@ test "a finger can add, move, resize and remove" {
   tab = open_phone(390, 800)
   tab.tap("Beaches")
   tab.tap("Make a beach")
+  wait_out_double_tap()
   for control in ["Add a dune", "Move up", "Move right", "Larger"] { tab.tap(control) }
   expect place(tab, css("#chosen")) == "Row 4, cell 9" and tab.is_visible("3 steps")
   tab.tap("Add a dune")
@@ -78,6 +79,7 @@ test "a finger can add, move, resize and remove" {
 
   tab.type("Add a stone", "se")
   tab.tap(role(:option, "SEAL"))
+  wait_out_double_tap()
   tab.tap("Move down")
   expect verdict(tab) == "Par 1" and tab.name_of(css("#chosen")) == "Stone SEAL"
   tab.tap("Move left")

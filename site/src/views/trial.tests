@@ -1,8 +1,8 @@
 import test_tabs { BrowserTab, TestColor, css, wait }
 import ../helpers {
   choose_made, head_start, open_link, open_with_saved, shows, tab_to, ending, guess, made_beaches,
-  open_game, open_maker, open_phone, press_keys, scene, spell, steps, tap_keys, turns, type_letters, typed,
-  verdict,
+  open_game, open_maker, open_phone, press_keys, scene, spell, steps, tap_keys, turns, type_letters,
+  typed, verdict, wait_out_double_tap,
 }
 import ../rules/helpers as rules { flutter_design, slowest_design }
 
@@ -99,7 +99,9 @@ test "the same by keys alone" {
 test "the same by touch" {
   set_time_limit(180s)
   tab = open_phone(390, 800)
-  for control in ["Beaches", "Make a beach", "The fox", "Move right"] { tab.tap(control) }
+  for control in ["Beaches", "Make a beach"] { tab.tap(control) }
+  wait_out_double_tap()
+  for control in ["The fox", "Move right"] { tab.tap(control) }
   tab.type("Name", "Head Start")
   wait(200ms)
   tab.tap("Try it")
