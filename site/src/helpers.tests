@@ -22,6 +22,19 @@ pub fn open_phone(width: Int, height: Int) -> BrowserTab {
   tab
 }
 
+// The 32 sizes that README.md speaks of.
+pub fn touch_screens() -> List<(Int, Int)> {
+  var sizes = List<(Int, Int)>()
+  for width in [320, 375, 568, 667, 820, 1024] {
+    for height in [280, 331, 480, 520, 700, 900] {
+      // No phone is this small both ways.
+      if width >= 568 or height >= 480 { sizes.push((width, height)) }
+    }
+  }
+
+  sizes
+}
+
 pub fn type_letters(tab: BrowserTab, letters: Str) {
   for letter in letters.lower_ascii().chars { tab.press("{letter}") }
 }

@@ -2,7 +2,7 @@ import random { Rng }
 import test_tabs { BrowserTab, css, wait }
 import ../helpers {
   choose_beach, double_tap_at, guess, middle_of, open_maker, tap_at, open_phone, screen_key, spell,
-  steps, tap_keys, turns, type_letters, typed,
+  steps, tap_keys, touch_screens, turns, type_letters, typed,
 }
 import ../picture/layout { Point }
 import ../rules/game { Game }
@@ -271,13 +271,9 @@ test "on a screen of any shape, his guess and the keys are in sight together" {
   expect tab.is_visible("That's not on your list. Enter gives it up.")
 
   var faults = List<Text>()
-  for width in [320, 375, 568, 667, 820, 1024] {
-    for height in [280, 331, 480, 520, 700, 900] {
-      // No phone is this small both ways.
-      if width < 568 and height < 480 { continue }
-      tab.resize(width, height)
-      for fault in layout_faults(tab, height) { faults.push("{width} by {height}: {fault}") }
-    }
+  for (width, height) in touch_screens() {
+    tab.resize(width, height)
+    for fault in layout_faults(tab, height) { faults.push("{width} by {height}: {fault}") }
   }
 
   expect faults.join(", ") == ""
