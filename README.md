@@ -139,6 +139,9 @@ The ticket left these open:
     dialog, a list or a notice. The same goes for a second tap in the place of one that scrolled the
     maker or moved its controls. Keys work meanwhile, and so do the name, Save and Try it. Quick taps
     on one control all count.
+22. **No notice covers a key or the panel with his guess.** It goes as near the bottom right corner
+    as there's room, which on a small phone is over the header. If there are more than fit, they
+    scroll. Each has a button that closes it.
 
 ## What's proved
 
@@ -201,6 +204,10 @@ calls that code, or how it shows and stores the answers. What's proved about the
 as soon as no earlier one is held. Which finger is on which key, and which presses are dropped as
 swipes, are only tested.
 
+**Notices.** The room that's found for them is inside the area that it's looked for in, and has no
+pixel of any part that it's told to avoid. Measuring those parts, whether the room is large enough,
+and keeping the notices inside it are only tested.
+
 **The page.** Claims about a page are experimental, and assume that Stet runs it as its model says.
 They say which controls can reach the functions that change the game and the saves, in current.stet,
 kept.stet, results.stet and my_beaches.stet. They wouldn't notice a new function there, or code that
@@ -237,6 +244,7 @@ used the browser's storage directly.
 - Rule 20, with up to three fingers that tap, roll, rest and swipe, in orders that are drawn at
   random. All touch was emulated.
 - Rule 21, by finger and by mouse, for eight ways to uncover the maker and six ways to change it.
+- Rule 22, with five notices at once, on those 32 sizes, scrolled and not.
 - The rest of what the page does: which key makes which move, getting back to a word from each
   button, noting that a hint was taken, saving a win and nothing else, and the lists and figures.
 - That the browser gives a kept game back: after a reload, on a later day, with three tabs, when

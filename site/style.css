@@ -64,6 +64,20 @@
 .notice h2 { font: 700 1.6rem / 1.2 var(--font-heading) }
 .notice > button { min-height: 40px }
 
+/* Notices keep to the room that views/notices.stet finds, and scroll if there are too many for it.
+   The toasts have a height of their own in their style attribute. */
+.toasts, #notices {
+  --toasts-inset: var(--room-inset);
+  inset: var(--room-inset);
+  max-width: var(--room-width);
+  max-height: var(--room-height) !important;
+  overflow-y: auto;
+}
+
+.toasts { margin-left: auto }
+.toast { box-shadow: none }
+.toast:first-child { margin-top: 0 }
+
 /* Buttons that would be gray take the color of the sand. */
 .game, .maker, dialog { --secondary: #f0e3c4 }
 .tip.hint { color: var(--lure); font-weight: 700 }
@@ -118,7 +132,7 @@
   .game :is(header, .actions) > button { min-height: 32px; height: 32px }
   .stage { border-radius: 10px }
   .side { gap: 5px }
-  .tip { font-size: 0.88rem; line-height: 1.2 }
+  .tip, .toast, #notices p { font-size: 0.88rem; line-height: 1.2 }
 }
 
 @media (max-width: 560px) {

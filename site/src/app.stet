@@ -1,6 +1,5 @@
 import icons { Icon }
 import widgets/dialog
-import widgets/toasts
 import ./current
 import ./double_tap { DoubleTapGuard }
 import ./kept
@@ -17,6 +16,7 @@ import ./views/help { Help }
 import ./views/keyboard { Keyboard }
 import ./views/maker { Maker }
 import ./views/mind { Mind, Turns }
+import ./views/notices { Notices }
 import ./views/offer { Offer }
 import ./views/spelling { Spelling }
 import ./views/stage { Stage }
@@ -75,7 +75,7 @@ view Page() {
     <NotSaved level={level} on.close={my_beaches.dismiss_unsaved()}/>
   }
   <dialog.ConfirmDialog/>
-  <toasts.ToastList/>
+  <Notices/>
   <DoubleTapGuard/>
 }
 

@@ -49,7 +49,7 @@ pub fn Presses.lift(edit self, finger: Finger) {
 
 // Takes the key that's next to count, unless it's still held.
 pub fn Presses.take_next(edit self) -> Key? {
-  claim (result is some(_)) == ((old @waiting).first() is some(first) and first.finger is none)
+  claim (result is not none) == ((old @waiting).first() is some(first) and first.finger is none)
   claim old @keys() == if result is some(key) { [key] + @keys() } else { @keys() }
 
   if (try @waiting.first()).finger is not none { return none }

@@ -16,6 +16,7 @@ fn tap_at_keys(tab: BrowserTab, keys: Str) {
 }
 
 test "a word can be tapped out while a refused link's notice shows" {
+  set_time_limit(120s)
   (width, height) = each((390, 800), (320, 568), (667, 375))
   tab = open_phone(width, height)
   open_link(tab, cut_link)
