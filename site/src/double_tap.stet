@@ -59,9 +59,13 @@ pub view DoubleTapGuard() {
 }
 
 fn is_stray(first: Tap, second: Tap, target: Element) -> Bool {
-  has_given_way = control_at(first.x, first.y) != first.control
+  now_there = control_at(first.x, first.y)
+  has_given_way = now_there != first.control
   is_same_place = (second.x - first.x).hypot(second.y - first.y) <= longest_slip
-  if is_in(target, ".keyboard") { return has_given_way and is_same_place }
+  if target.closest(".keyboard") is some(keyboard) {
+    return has_given_way and is_same_place and now_there == keyboard
+  }
+
   if not second.is_in_maker or is_in(target, harmless_parts) { return false }
 
   has_closed_a_list = first.open_picker is not none and first.open_picker != second.open_picker

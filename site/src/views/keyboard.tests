@@ -192,6 +192,17 @@ test "a double tap on a button that gives way to the keys types nothing" {
   expect typed(tab) == "N"
 }
 
+test "a key counts at once after a tap just above it, even one that moves its button" {
+  tab = open_phone(667, 375)
+  (hint, key) = (tab.bounding_box("Hint"), tab.bounding_box(screen_key("W")))
+  x = key.x + key.width / 2.0
+  tap_at(tab, Point { x, y: hint.y + hint.height - 2.0 })
+  wait(200ms)
+  expect tab.bounding_box("Hint").y != hint.y
+  tap_at(tab, Point { x, y: key.y + 4.0 })
+  expect typed(tab) == "W"
+}
+
 test "the beach, the guess, the words and the keys are all on the screen at once" {
   (width, height) = each((360, 700), (390, 780), (844, 390), (820, 1180), (1024, 768))
   tab = open_phone(width, height)
