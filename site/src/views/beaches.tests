@@ -1,6 +1,6 @@
 import test_tabs { BrowserTab, css, wait }
 import ../helpers {
-  beach_name, choose_beach, guess, open_game, spell, steps, turns, type_letters, typed,
+  beach_name, choose_beach, ending, guess, open_game, spell, steps, turns, type_letters, typed,
 }
 import ../rules/game { Game }
 import ../rules/solver
@@ -113,4 +113,14 @@ test "today's tide goes by the player's own date, and doesn't count among the tw
   tab.click("Choose a beach")
   expect chicks_on(tab, "Tide of 2027-02-28") == "3 chicks"
     and tab.is_visible("0 of 36 chicks hatched")
+}
+
+test "Twin Dunes warns of its nearer dune, and is won in the other" {
+  set_time_limit(120s)
+  tab = open_game()
+  choose_beach(tab, "Twin Dunes")
+  expect tab.texts(css(".tip")) == ["Two dunes, but the nearer one is a trap."]
+  expect tab.is_visible("0 words, par 4")
+  spell(tab, "MUSTARD STAMPEDE LIMBO STATUS")
+  expect ending(tab) == "3 chicks hatched!"
 }
