@@ -260,6 +260,8 @@ used the browser's storage directly.
   seven before it says to give a word up.
 - That each of the twelve beaches can be won in par, and that they and a year of daily beaches are
   well formed and keep rule 11.
+- What seven of the twelve tips say of their beaches, such as that no list of words wins in Twin
+  Dunes' nearer dune. The other five give a rule or general advice.
 - The maker's controls, by mouse, keys and touch, and what it and My beaches show. That a link's
   text gets into the address and out again, and that a win is saved and shown for the right beach.
   Saving from two tabs, and when storage is full.

@@ -161,7 +161,7 @@ pub const levels: List<Level> = [
   },
   Level {
     name: "Twin Dunes",
-    tip: "Either dune will do, but he can't be led to both.",
+    tip: "Two dunes, but the nearer one is a trap.",
     par: 4,
     beach: Beach {
       nest: cell(14, 8),

@@ -71,7 +71,7 @@ fn is_tip_true(level: Level) -> Bool {
       beach.dunes.all(dune => beach.fox_start.column < beach.nest.column < dune.center.column)
     }
     "A good trick" => wins(start, level.par).any(win => repeats_a_word(win))
-    "Either dune will" => dunes_that_win(beach) == [true, true]
+    "Two dunes, but" => dunes_that_win(beach) == [false, true]
 
     // These give a rule of the game, or advice that holds on any beach.
     "Each trick scratches" | "When several stones" | "He runs straight," | "He prefers the" => true
