@@ -90,6 +90,7 @@ async function resetGraphics() {
   await waitUntil(`[...document.querySelectorAll("canvas")].every(it => restored.has(it))`)
 }
 
+const phone = { width: 390, height: 800, deviceScaleFactor: 2, mobile: true }
 const faults = []
 async function expectToComeBack(screen) {
   const before = await picture()
@@ -121,6 +122,23 @@ try {
   await waitFor("Par 3")
   await expectToComeBack("the maker")
   await waitFor("Par 3")
+
+  // The same canvases again, and each other screen that has one.
+  await evaluate(`document.querySelector(".pin").focus()`)
+  await expectToComeBack("the maker with a dune chosen")
+  await click("Try it")
+  await waitFor("Trial:")
+  await expectToComeBack("a trial")
+  await send("Emulation.setDeviceMetricsOverride", phone)
+  await expectToComeBack("a trial on a phone")
+  await click("Back to the maker")
+  await expectToComeBack("the maker after a trial")
+  await click("Back to the game")
+  await type("pet puffin whisker ")
+  await waitFor("3 chicks hatched!")
+  await expectToComeBack("an ending")
+  await click("Next beach")
+  await expectToComeBack("another beach")
 
   assert.equal(faults.join(", "), "", `These didn't come back: ${faults.join(", ")}`)
 } finally {
