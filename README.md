@@ -14,6 +14,7 @@ a beach of your own, try it out, and send it to a friend as a link.
     stet run --watch    # serves it at http://127.0.0.1:8080
     stet prove          # proves the claims
     stet test           # runs the tests, which need Node 22.15 or later, and Chromium
+    stet test --scripts # also runs site/test, on the built site
     stet release        # writes the site to site/dist
 
 It's written in Stet, whose pages are experimental. It has only been tried in Chromium.
@@ -142,6 +143,8 @@ The ticket left these open:
 22. **No notice covers a key or the panel with his guess.** It goes as near the bottom right corner
     as there's room, which on a small phone is over the header. If there are more than fit, they
     scroll. Each has a button that closes it.
+23. **The picture comes back by itself** when the browser resets its graphics, in the game and in
+    the maker, with the game or the layout as it was.
 
 ## What's proved
 
@@ -245,6 +248,7 @@ used the browser's storage directly.
   random. All touch was emulated.
 - Rule 21, by finger and by mouse, for eight ways to uncover the maker and six ways to change it.
 - Rule 22, with five notices at once, on those 32 sizes, scrolled and not.
+- Rule 23, by a script that kills Chromium's GPU process and compares the window before and after.
 - The rest of what the page does: which key makes which move, getting back to a word from each
   button, noting that a hint was taken, saving a win and nothing else, and the lists and figures.
 - That the browser gives a kept game back: after a reload, on a later day, with three tabs, when

@@ -84,6 +84,23 @@ async function picture() {
   return (await send("Page.captureScreenshot")).data
 }
 
+// How far apart two pictures are at their most different pixel, from 0 to 255. It runs in the page.
+async function distance(...pictures) {
+  const [one, other] = await Promise.all(pictures.map(async png => {
+    const bytes = Uint8Array.from(atob(png), char => char.charCodeAt(0))
+    const image = await createImageBitmap(new Blob([bytes]))
+    const canvas = new OffscreenCanvas(image.width, image.height)
+    const pen = canvas.getContext("2d", { willReadFrequently: true })
+    pen.drawImage(image, 0, 0)
+    return pen.getImageData(0, 0, image.width, image.height).data
+  }))
+  return one.reduce((most, level, i) => Math.max(most, Math.abs(level - other[i])), 0)
+}
+
+// A soft edge can come out up to 5 levels different when it's drawn again. A cell's dot is 30 from
+// the sand, and a dune more.
+const unnoticeable = 12
+
 async function resetGraphics() {
   await evaluate("restored.clear()")
   await send("Browser.crashGpuProcess")
@@ -95,7 +112,8 @@ const faults = []
 async function expectToComeBack(screen) {
   const before = await picture()
   await resetGraphics()
-  if ((await picture()) != before) faults.push(screen)
+  const change = await evaluate(`(${distance})("${before}", "${await picture()}")`)
+  if (!(change <= unnoticeable)) faults.push(screen)
 }
 
 try {

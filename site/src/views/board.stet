@@ -19,6 +19,7 @@ data Grip { pointer: Int, hold: Hold }
 
 pub view Board(edit sketch: Sketch, edit chosen: Piece?) {
   var grip: Grip? = none
+  var painted: (Sketch, Piece?)? = none
 
   // A browser gives a button any touch that lands near it. One that's just beside the chosen piece
   // is meant for the sand.
@@ -71,12 +72,13 @@ pub view Board(edit sketch: Sketch, edit chosen: Piece?) {
   }
 
   fn keep_painted(canvas: HTMLCanvasElement) {
-    var painted: (Sketch, Piece?)? = none
+    // A canvas comes back blank when the browser resets its graphics.
+    canvas.on_contextrestored(_ => @painted = none)
     loop {
-      if fit_to_screen(canvas) or painted != some((@sketch, @chosen)) {
+      if fit_to_screen(canvas) or @painted != some((@sketch, @chosen)) {
         pen = pen_of(canvas) else return
         still.draw(pen, @sketch, @chosen, layout.text_size(F64(canvas.client_width)))
-        painted = (@sketch, @chosen)
+        @painted = (@sketch, @chosen)
       }
 
       _ = await Window.next_frame()

@@ -12,7 +12,13 @@ import ../session
 const widest_canvas = 2400
 
 pub view Stage() {
-  <canvas id="ground" aria-hidden="true"></canvas>
+  // A canvas comes back blank when the browser resets its graphics. The scene's next frame fills
+  // it.
+  <canvas
+    id="ground"
+    aria-hidden="true"
+    on.mount={element.on_contextrestored(_ => paint_ground(element.width))}
+  ></canvas>
   <canvas
     id="scene"
     role="img"
