@@ -138,8 +138,8 @@ The ticket left these open:
 21. **For half a second after a tap or click uncovers the maker, no other changes its layout,**
     wherever it lands. Uncovering is opening the maker, coming back from a trial, or closing a
     dialog, a list or a notice. The same goes for a second tap in the place of one that scrolled the
-    maker or moved its controls. Keys work meanwhile, and so do the name, Save and Try it. Quick taps
-    on one control all count.
+    maker or moved its controls. The keyboard works meanwhile, and so do the name, Save and Try it.
+    Quick taps on one control all count.
 22. **No notice covers a key or the panel with his guess.** It goes as near the bottom right corner
     as there's room, which on a small phone is over the header. If there are more than fit, they
     scroll. Each has a button that closes it.
@@ -203,9 +203,9 @@ calls that code, or how it shows and stores the answers. What's proved about the
 - Saving a layout that's in My beaches adds no second entry, and saving or removing one loses no
   other. That takes the saved list to be readable. If one entry isn't, the list shows as empty.
 
-**A phone's keys.** Presses that are waiting come out in the order that they went in, once each, and
-as soon as no earlier one is held. Which finger is on which key, and which presses are dropped as
-swipes, are only tested.
+**A phone's keys.** A press joins the end of a line, and lifting a finger doesn't change that line's
+order. Only the first can leave it to be typed, and it can just when it's no longer held. Matching a
+finger to its press, and dropping a swipe, are only tested.
 
 **Notices.** The room that's found for them is inside the area that it's looked for in, and has no
 pixel of any part that it's told to avoid. Measuring those parts, whether the room is large enough,
@@ -301,4 +301,5 @@ or picked. It leaves out widgets/shortcuts, since every letter is a move and not
 maker's keys belong to the piece that has the focus. The words and the beaches are a few buttons
 with nothing to sort, so they aren't an extra/data_table. Pointing at a word draws on the beach, so
 it needs no tooltip. The maker drags pieces over a fixed grid, so it has no use for extra/gestures,
-which pans and zooms, or for widgets/list_keys, which moves along a list.
+which pans and zooms, or for widgets/list_keys, which moves along a list. Stet's own notices aren't
+drawn by its Notices view, which would be hidden behind a dialog, and are only moved.

@@ -2,7 +2,7 @@
 // swipe until its finger lifts, so those that began after it wait their turn.
 import ./game { Letter }
 
-// A finger that goes farther than this many pixels is swiping. No browser allows a tap more.
+// A finger that goes farther than this many pixels is swiping, as it is to Chromium.
 const longest_roll = 15.0
 
 pub type Key = letter(Letter) | enter

@@ -12,8 +12,7 @@ import ../session
 const widest_canvas = 2400
 
 pub view Stage() {
-  // A canvas comes back blank when the browser resets its graphics. The scene's next frame fills
-  // it.
+  // A reset of the browser's graphics wipes both. The scene is drawn at each frame anyway.
   <canvas
     id="ground"
     aria-hidden="true"
