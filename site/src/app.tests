@@ -1,5 +1,5 @@
 import test_tabs { BrowserTab, css, wait }
-import ./helpers { guess, open_game, spell, steps, turns, type_letters, typed }
+import ./helpers { guess, open_game, spell, steps, take_hint, turns, type_letters, typed }
 
 with test_tabs
 
@@ -151,8 +151,7 @@ test "wherever Tab leads, Escape or a click on the beach lets Enter end the word
 test "a hint lasts for one word, and costs the third chick until the next attempt" {
   tab = open_game()
   spell(tab, "CARPET PUFFIN")
-  tab.click("Hint")
-  wait(200ms)
+  take_hint(tab)
   expect tab.texts(css(".hint")) == ["WHISKER will finish the job."]
   spell(tab, "WHISKER")
   wait(2s)
@@ -167,8 +166,7 @@ test "a hint lasts for one word, and costs the third chick until the next attemp
 test "a hint stays while its word is being typed, and goes with a letter that rules it out" {
   tab = open_game()
   spell(tab, "CARPET PUFFIN")
-  tab.click("Hint")
-  wait(200ms)
+  take_hint(tab)
   type_letters(tab, "WHI")
   expect tab.texts(css(".hint")) == ["WHISKER will finish the job."]
   type_letters(tab, "Z")
@@ -179,8 +177,7 @@ test "a hint to give a word up goes once that would lose the game" {
   tab = open_game()
   spell(tab, "WHISKER")
   type_letters(tab, "Z")
-  tab.click("Hint")
-  wait(200ms)
+  take_hint(tab)
   expect tab.has_text(css(".hint"), "There's still a way after that.")
   type_letters(tab, "ZZZZ")
   expect steps(tab) == "1" and tab.texts(css(".hint")) == []

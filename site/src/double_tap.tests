@@ -1,7 +1,7 @@
 import test_tabs { BrowserTab, css, role, wait }
 import ./helpers {
-  double_tap_at, ending, head_start, middle_of, open_game, open_link, open_maker, open_phone, spell,
-  tap_at, verdict,
+  double_tap_at, ending, head_start, link_to, maker_layout, middle_of, open_game, open_link,
+  open_maker, open_phone, place_of, spell, tap_at, verdict,
 }
 import ./picture/layout { Point }
 
@@ -11,8 +11,6 @@ fn choose_the_fox(tab: BrowserTab) {
   open_maker(tab)
   tab.tap("The fox")
 }
-
-fn fox(tab: BrowserTab) -> Text? { tab.attribute("The fox", "aria-description") }
 
 test "a double tap on the ending's Back to the maker moves nothing, and a later tap does" {
   set_time_limit(120s)
@@ -25,10 +23,10 @@ test "a double tap on the ending's Back to the maker moves nothing, and a later 
   expect ending(tab) == "It works"
   arrow = Point { x: 764.0, y: 311.0 }
   double_tap_at(tab, arrow)
-  expect fox(tab) == "Row 7, cell 7" and verdict(tab) == "Par 2"
+  expect place_of(tab, "The fox") == "Row 7, cell 7" and verdict(tab) == "Par 2"
   wait(800ms)
   tap_at(tab, arrow)
-  expect fox(tab) == "Row 5, cell 15" and verdict(tab) == "The fox is in the dunes."
+  expect place_of(tab, "The fox") == "Row 5, cell 15" and verdict(tab) == "The fox is in the dunes."
 }
 
 test "a double tap on a word only lists it, and one on an arrow counts twice" {
@@ -39,30 +37,19 @@ test "a double tap on a word only lists it, and one on an arrow counts twice" {
   wait(1s)
   double_tap_at(tab, middle_of(tab, role(:option, "BUNCH")))
   expect tab.is_visible("Remove: BUNCH") and tab.is_visible("4 of 11 words")
-  expect fox(tab) == "Row 7, cell 6" and verdict(tab) == "Par 3"
+  expect place_of(tab, "The fox") == "Row 7, cell 6" and verdict(tab) == "Par 3"
   wait(800ms)
   double_tap_at(tab, middle_of(tab, "Move right"))
-  expect fox(tab) == "Row 7, cell 8"
+  expect place_of(tab, "The fox") == "Row 7, cell 8"
 }
 
 test "a double click on a link's Not now moves nothing" {
   tab = open_game()
   choose_the_fox(tab)
-  open_link(tab, "/#{head_start().to_code()}")
+  open_link(tab, link_to(head_start()))
   wait(1s)
   tab.double_click("Not now")
-  expect fox(tab) == "Row 7, cell 6" and verdict(tab) == "Par 3"
-}
-
-// Every piece and its place, and the stones and words.
-fn layout(tab: BrowserTab) -> List<Text> {
-  var parts = tab.texts(css(".picker h2, .chip"))
-  for i in 0..tab.count(css(".handle")) {
-    handle = css(".handle:nth-of-type({i + 1})")
-    parts.push("{tab.name_of(handle)}: {tab.attribute(handle, "aria-description") else "nowhere"}")
-  }
-
-  parts
+  expect place_of(tab, "The fox") == "Row 7, cell 6" and verdict(tab) == "Par 3"
 }
 
 type Cover = beaches | trial | offer | not_saved | toast | word_list | stone_list | unwanted_list
@@ -81,7 +68,7 @@ fn cover_with(tab: BrowserTab, cover: Cover) -> Text {
       "Back to the maker"
     }
     :offer => {
-      open_link(tab, "/#{head_start().to_code()}")
+      open_link(tab, link_to(head_start()))
       "Not now"
     }
     :not_saved => {
@@ -121,18 +108,18 @@ test "whatever uncovers the maker, no press changes the layout at once, and each
   // Choosing a piece isn't a change.
   tab.focus("Stone CARP")
   controls = [css(".board"), "Move right", "Remove", "Add a dune", "Remove: PUFFIN", "Remove: PUFF"]
-  before = layout(tab)
+  before = maker_layout(tab)
   for control in controls {
     wait(50ms)
     press_on(tab, control, is_touch)
-    expect layout(tab) == before
+    expect maker_layout(tab) == before
   }
 
   for control in controls {
     wait(700ms)
-    earlier = layout(tab)
+    earlier = maker_layout(tab)
     press_on(tab, control, is_touch)
-    expect layout(tab) != earlier
+    expect maker_layout(tab) != earlier
   }
 }
 
@@ -148,7 +135,7 @@ test "a double tap on a control that scrolls the maker does no more than one tap
     wait(1s)
     spot = middle_of(tab, "Add a dune")
     if taps == 1 { tap_at(tab, spot) } else { double_tap_at(tab, spot) }
-    layouts.push(layout(tab))
+    layouts.push(maker_layout(tab))
   }
 
   expect layouts[0] == layouts[1]

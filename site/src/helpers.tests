@@ -35,8 +35,11 @@ pub fn touch_screens() -> List<(Int, Int)> {
   sizes
 }
 
+// A space presses the space bar, which ends a word.
 pub fn type_letters(tab: BrowserTab, letters: Str) {
-  for letter in letters.lower_ascii().chars { tab.press("{letter}") }
+  for key in letters.lower_ascii().chars {
+    tab.press(if key == ' ' { "space" } else { "{key}" })
+  }
 }
 
 pub fn press_keys(tab: BrowserTab, keys: Str) {
@@ -85,6 +88,11 @@ pub fn spell(tab: BrowserTab, words: Str) {
   }
 }
 
+pub fn take_hint(tab: BrowserTab) {
+  tab.click("Hint")
+  wait(200ms)
+}
+
 pub fn typed(tab: BrowserTab) -> Text { tab.texts(css(".tiles span")).join("") }
 
 pub fn guess(tab: BrowserTab) -> Text { tab.texts(css(".guess strong")).join("") }
@@ -93,12 +101,21 @@ pub fn steps(tab: BrowserTab) -> Text { tab.texts(css(".steps strong")).join("")
 
 pub fn turns(tab: BrowserTab) -> List<Text> { tab.texts(css(".turns li")) }
 
+pub fn words_and_par(tab: BrowserTab) -> Text { tab.texts(css(".count")).join("") }
+
 pub fn choose_beach(tab: BrowserTab, name: Str) {
   tab.click("Beaches")
   tab.click("Play {name}")
 }
 
-pub fn beach_name(tab: BrowserTab) -> Text { tab.texts(css(".beach")).join("") }
+// The name on the header's button, which only its description has on a narrow screen. A trial has
+// a heading in that button's place.
+pub fn beach_name(tab: BrowserTab) -> Text {
+  if tab.count(css(".beach")) == 0 { return tab.texts(css("h1")).join(", ") }
+  is_narrow = tab.texts(css(".beach span")).is_empty()
+  if not is_narrow { return tab.texts(css(".beach")).join("") }
+  tab.attribute(css(".beach"), "aria-description") else panic("the button has no description")
+}
 
 // The beach, the words played, the open word, his guess and his steps from the nest.
 pub fn scene(tab: BrowserTab) -> Text {
@@ -145,6 +162,22 @@ pub fn verdict(tab: BrowserTab) -> Text {
   tab.texts(css(".verdict")).join("")
 }
 
+// A piece's row and cell, as the maker gives them.
+pub fn place_of(tab: BrowserTab, piece: Str) -> Text {
+  tab.attribute(piece, "aria-description") else panic("{piece} has no place")
+}
+
+// The maker's stones and words, and then each piece and its place, in the order that they're shown.
+pub fn maker_layout(tab: BrowserTab) -> List<Text> {
+  var parts = tab.texts(css(".picker h2, .chip"))
+  for i in 0..tab.count(css(".handle")) {
+    handle = css(".handle:nth-of-type({i + 1})")
+    parts.push("{tab.name_of(handle)}: {place_of(tab, handle)}")
+  }
+
+  parts
+}
+
 // A tab can only visit a path, so this leaves off the link's site.
 pub fn path_of(link: Str) -> Text {
   (site, code) = link.cut_text("/#")
@@ -157,6 +190,9 @@ pub fn copy_link(tab: BrowserTab, name: Str) -> Text {
   wait(200ms)
   path_of(tab.copied() else panic("nothing was copied"))
 }
+
+// The path that a design's link ought to have. It's spelled out here, and not taken from link.stet.
+pub fn link_to(design: Design) -> Text { "/#{design.to_code()}" }
 
 pub fn open_link(tab: BrowserTab, link: Str) {
   tab.visit(link)

@@ -1,7 +1,8 @@
 import test_tabs { BrowserTab, css, wait }
 import time
 import ./helpers {
-  beach_name, choose_beach, ending, open_game, scene, spell, steps, turns, type_letters, typed,
+  beach_name, choose_beach, ending, open_game, scene, spell, steps, take_hint, turns, type_letters,
+  typed,
 }
 import ./rules/game { Game }
 import ./rules/solver
@@ -10,11 +11,6 @@ import ./rules/tides
 with test_tabs
 
 const first_visit = "First Flutter [] [] Your eggs 3"
-
-fn take_hint(tab: BrowserTab) {
-  tab.click("Hint")
-  wait(200ms)
-}
 
 test "a reload keeps the words, the letters, his guess and his scratches" {
   tab = open_game()

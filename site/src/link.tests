@@ -1,7 +1,7 @@
 import test_tabs { BrowserTab, css, open_tab, wait }
 import ./helpers {
-  beach_name, choose_beach, choose_made, copy_link, ending, head_start, made_beaches, open_game,
-  open_link, open_list, open_with_saved, path_of, scene, spell, type_letters,
+  beach_name, choose_beach, choose_made, copy_link, ending, head_start, link_to, made_beaches,
+  open_game, open_link, open_list, open_with_saved, path_of, scene, spell, type_letters,
 }
 import ./rules/helpers as rules { flutter_design, slowest_design }
 import ./rules/levels { levels }
@@ -67,7 +67,7 @@ test "a link opens in a new tab too, where the keys can answer it" {
     ("enter", "Head Start [] [] Your eggs 4"),
   )
   type_letters(open_game(), "CARPET")
-  tab = open_tab("/#{head_start().to_code()}")
+  tab = open_tab(link_to(head_start()))
   wait(200ms)
   expect offered(tab) == ["Head Start", "Par 2"]
   tab.press(key)
@@ -86,18 +86,18 @@ test "a name comes through its link as plain text" {
 
 test "a link that's cut off, or holds a beach that isn't playable, is refused" {
   set_time_limit(120s)
-  whole = flutter_design("<b>Ré & 100%?</b> #1", 0).to_code()
+  whole = link_to(flutter_design("<b>Ré & 100%?</b> #1", 0))
   var zebra = head_start()
   zebra.sketch.stones[1].word = "ZEBRA"
   var too_hard = Design.of(levels[11])
   too_hard.sketch.words.retain(word => word != "CARAT")
   tab = open_friend()
-  for (code, reason) in [
+  for (link, reason) in [
     (Text(whole[..whole.size / 2]), "That link can't be read."),
-    (zebra.to_code(), "One of its stones isn't in this game."),
-    (too_hard.to_code(), "It can't be won in 6 listed words or fewer."),
+    (link_to(zebra), "One of its stones isn't in this game."),
+    (link_to(too_hard), "It can't be won in 6 listed words or fewer."),
   ] {
-    open_link(tab, "/#{code}")
+    open_link(tab, link)
     expect tab.has_text(css(".toasts"), reason) and tab.address() == "/"
     expect scene(tab) == once_bitten_mo and made_beaches(tab).is_empty()
   }
@@ -132,13 +132,13 @@ test "Play takes back no letter of a game on the link's own beach" {
   tab = open_with_saved([head_start()])
   choose_made(tab, 1)
   type_letters(tab, "CA")
-  open_link(tab, "/#{head_start().to_code()}")
+  open_link(tab, link_to(head_start()))
   tab.click("Play")
   expect scene(tab) == "Head Start [] [CA] CARP 6"
 }
 
 test "if the browser won't save a link's beach, it says so, gives the link and plays on" {
-  link = "/#{head_start().to_code()}"
+  link = link_to(head_start())
   tab = open_game()
   tab.set_storage_full(true)
   open_link(tab, link)
@@ -155,7 +155,7 @@ test "if the browser won't save a link's beach, it says so, gives the link and p
 test "the largest beach comes through a link, and through a reload" {
   set_time_limit(120s)
   tab = open_game()
-  open_link(tab, "/#{slowest_design().to_code()}")
+  open_link(tab, link_to(slowest_design()))
   expect offered(tab) == [slowest_design().name, "Par 6"]
   tab.click("Play")
   spell(tab, "BUCKLE")

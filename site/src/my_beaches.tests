@@ -1,7 +1,7 @@
 import test_tabs { BrowserTab, css }
 import ./helpers {
   choose_made, ending, head_start, made_beaches, open_list, open_maker, open_with_saved, scene,
-  spell, type_letters,
+  spell, take_hint, type_letters,
 }
 import ./rules/helpers as rules { flutter_design }
 
@@ -36,8 +36,7 @@ test "a made beach plays by all the rules, and its chicks are its own" {
 test "a hint works on a made beach, and costs its chick" {
   tab = open_with_saved([flutter_design("One Word", 3)])
   choose_made(tab, 1)
-  tab.click("Hint")
-  test_tabs.wait(200ms)
+  take_hint(tab)
   expect tab.texts(css(".hint")) == ["WHISKER will finish the job."]
   spell(tab, "WHISKER")
   expect ending(tab) == "2 chicks hatched!"

@@ -1,24 +1,19 @@
 // These read his guess back from the canvas. Each place is worked out by hand: a cell's center is
 // at (80 + 30 × column, 92 + 48 × row), and his bubble is 96 above that and 6 ahead of it.
 import test_tabs { BrowserTab, TestColor, css, wait }
-import ../helpers { choose_beach, color_at, guess, open_game, red, shows, teal }
+import ../helpers { choose_beach, color_at, guess, open_game, red, shows, teal, type_letters }
 
 with test_tabs
 
 const cream = TestColor { r: 255, g: 250, b: 240 }
 
-// A space ends a word. The wait lets him get there, and turn around.
-fn play(tab: BrowserTab, keys: Str) {
-  for key in keys.lower_ascii().chars {
-    tab.press(if key == ' ' { "space" } else { "{key}" })
-  }
+// Long enough for him to get there, and turn around.
+fn wait_for_fox() { wait(2s) }
 
-  wait(2s)
-}
-
-// The panel names this stone, and a whole bubble of just its length is centered here, with ink for
-// each letter. The letters are 19.3 high, and 25.8 on a phone.
+// Once he has stopped, the panel names this stone, and a whole bubble of just its length is
+// centered here, with ink for each letter. The letters are 19.3 high, and 25.8 on a phone.
 fn expect_guess(tab: BrowserTab, stone: Str?, x: F64, y: F64, size: F64 = 19.3) {
+  wait_for_fox()
   expect guess(tab) == (stone else "Your eggs")
   (words, color) = if stone is some(word) { ("{word}?", teal) } else { ("eggs!", red) }
   pitch = 0.64 * size
@@ -41,7 +36,7 @@ test "on the top row his guess is over his back, whichever way he faces" {
   (keys, x) = each(("SHEE", 562.8), ("SHELF SHEE", 437.2))
   tab = open_game()
   choose_beach(tab, "Once Bitten")
-  play(tab, keys)
+  type_letters(tab, keys)
   expect_guess(tab, "SHEEP", x, 30.0)
 }
 
@@ -55,7 +50,7 @@ test "his guess shows at the left, right and bottom edges" {
   )
   tab = open_game()
   choose_beach(tab, beach)
-  play(tab, keys)
+  type_letters(tab, keys)
   expect_guess(tab, stone, x, y)
 }
 
@@ -63,11 +58,11 @@ test "his guess follows him as he swerves from CARP to CARTOON, and then to the 
   set_time_limit(120s)
   tab = open_game()
   choose_beach(tab, "Second Thoughts")
-  play(tab, "CAR")
+  type_letters(tab, "CAR")
   expect_guess(tab, "CARP", 476.0, 44.0)
-  play(tab, "T")
+  type_letters(tab, "T")
   expect_guess(tab, "CARTOON", 506.0, 92.0)
-  play(tab, "ON")
+  type_letters(tab, "ON")
   expect_guess(tab, none, 494.0, 188.0)
 }
 
@@ -80,10 +75,10 @@ test "a swerve to a stone of the same length changes the letters in his bubble" 
   set_time_limit(120s)
   tab = open_game()
   choose_beach(tab, "Once Bitten")
-  play(tab, "SHE")
+  type_letters(tab, "SHE")
   expect_guess(tab, "SHEEP", 524.0, 44.0)
   expect ends_in_p(tab, 524.0, 44.0)
-  play(tab, "L")
+  type_letters(tab, "L")
   expect_guess(tab, "SHELL", 464.0, 44.0)
   expect not ends_in_p(tab, 464.0, 44.0)
 }
@@ -92,18 +87,18 @@ test "once CARP is scratched, the same letters show other stones" {
   set_time_limit(120s)
   tab = open_game()
   choose_beach(tab, "Second Thoughts")
-  play(tab, "CARPET C")
+  type_letters(tab, "CARPET C")
   expect_guess(tab, "CRANE", 404.0, 140.0)
-  play(tab, "A")
+  type_letters(tab, "A")
   expect_guess(tab, "CARAVAN", 446.0, 188.0)
 }
 
 test "with no other stone to pick, he shows the eggs until the letters pass the scratch" {
   set_time_limit(120s)
   tab = open_game()
-  play(tab, "CARPET C")
+  type_letters(tab, "CARPET C")
   expect_guess(tab, none, 434.0, 284.0)
-  play(tab, "A")
+  type_letters(tab, "A")
   expect_guess(tab, "CARP", 506.0, 284.0)
 }
 
@@ -116,7 +111,7 @@ test "on a phone his larger bubble fits on the top row, and clears the tiles on 
   tab = open_game()
   tab.resize(360, 700, pixel_ratio: 3.0)
   choose_beach(tab, beach)
-  play(tab, keys)
+  type_letters(tab, keys)
   expect_guess(tab, stone, x, y, size: 25.8)
   scene = tab.bounding_box(css("#scene"))
   expect scene.y + (y + 22.0) * scene.width / 1000.0 < tab.bounding_box(css(".spelling")).y
@@ -130,7 +125,8 @@ fn colors_down(tab: BrowserTab, x: F64, y: F64) -> List<TestColor> {
 test "a rehearsal never covers his bubble" {
   tab = open_game()
   choose_beach(tab, "The Old Fox")
-  play(tab, "CA")
+  type_letters(tab, "CA")
+  wait_for_fox()
   unrehearsed = colors_down(tab, 260.0, 284.0)
   expect not shows(tab, teal, 200.0, 380.0)
   tab.hover("Rehearse CARTON")

@@ -11,6 +11,14 @@ fn chicks_on(tab: BrowserTab, name: Str) -> Text? {
   tab.attribute("Play {name}", "aria-description")
 }
 
+test "the header shows the beach's name where there's room, and always gives it to a reader" {
+  (width, shown) = each((1280, "First Flutter"), (390, ""))
+  tab = open_game()
+  tab.resize(width, 800)
+  expect tab.texts(css(".beach")) == [shown]
+  expect tab.attribute("Beaches", "aria-description") == "First Flutter"
+}
+
 test "Enter goes on to the next beach, where the fox remembers nothing" {
   tab = open_game()
   spell(tab, "CARPET PUFFIN WHISKER")

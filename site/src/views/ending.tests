@@ -1,5 +1,7 @@
 import test_tabs { BrowserTab, css, wait }
-import ../helpers { guess, choose_beach, open_game, spell, steps, turns, type_letters, typed }
+import ../helpers {
+  choose_beach, guess, open_game, spell, steps, take_hint, turns, type_letters, typed,
+}
 
 with test_tabs
 
@@ -27,11 +29,7 @@ test "a win with a stumble hatches one chick, even in fewer words than par" {
   is_helped = each(false, true)
   tab = open_game()
   choose_beach(tab, "Twin Dunes")
-  if is_helped {
-    tab.click("Hint")
-    wait(200ms)
-  }
-
+  if is_helped { take_hint(tab) }
   spell(tab, "STAM LIMBO STATUS")
   wait(2s)
   expect tab.is_visible("1 chick hatched!")

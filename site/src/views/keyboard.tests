@@ -1,8 +1,8 @@
 import random { Rng }
 import test_tabs { BrowserTab, css, wait }
 import ../helpers {
-  choose_beach, double_tap_at, guess, middle_of, open_maker, tap_at, open_phone, screen_key, spell,
-  steps, tap_keys, touch_screens, turns, type_letters, typed,
+  choose_beach, double_tap_at, guess, middle_of, open_maker, open_phone, screen_key, spell, steps,
+  tap_at, tap_keys, touch_screens, turns, type_letters, typed,
 }
 import ../picture/layout { Point }
 import ../rules/game { Game }
@@ -15,9 +15,9 @@ test "a word can be rehearsed and played by touch alone" {
   tab.tap("Rehearse CARPET")
   expect tab.texts(css(".rehearsed .letters")) == ["CARPET"]
   expect tab.texts(css(".useful")) == ["W", "P", "C"]
-  for letter in ["C", "A", "R"] { tab.tap(css(".keyboard button", text: letter)) }
+  tap_keys(tab, "C A R")
   expect typed(tab) == "CAR" and guess(tab) == "CARP" and tab.texts(css(".useful")) == ["P"]
-  for letter in ["P", "E", "T", "Enter"] { tab.tap(css(".keyboard button", text: letter)) }
+  tap_keys(tab, "P E T Enter")
   expect turns(tab) == ["CARPET"]
 }
 
@@ -220,7 +220,7 @@ test "the beach, the guess, the words and the keys are all on the screen at once
 test "on a small phone on its side, reaching the keys doesn't scroll his guess away" {
   tab = open_phone(568, 280)
   choose_beach(tab, "Sherbet Sands")
-  for letter in ["S", "H", "E", "Z"] { tab.tap(css(".keyboard button", text: letter)) }
+  tap_keys(tab, "S H E Z")
   expect tab.bounding_box(css(".mind")).y >= 0.0 and tab.bounding_box(css(".stage")).y >= 0.0
 }
 

@@ -1,16 +1,15 @@
 import test_tabs { BrowserTab, css, wait }
 import ../helpers {
-  choose_beach, copy_link, head_start, made_beaches, open_game, open_maker, open_phone, path_of,
-  press_keys, scene, tab_to, type_letters, verdict, wait_out_double_tap,
+  choose_beach, copy_link, head_start, link_to, made_beaches, open_game, open_maker, open_phone,
+  path_of, place_of, press_keys, scene, tab_to, tap_keys, type_letters, verdict,
+  wait_out_double_tap,
 }
 import ../rules/levels { levels }
 
 with test_tabs
 
-// A phone has no room to show the beach's name, so that's read from its button's description.
 fn expect_head_start_beside_car(tab: BrowserTab) {
-  expect tab.attribute("Beaches", "aria-description") == "First Flutter"
-  expect scene(tab).ends_with(" [] [CAR] CARP 6")
+  expect scene(tab) == "First Flutter [] [CAR] CARP 6"
   expect made_beaches(tab) == ["Head Start Par 2, 0 chicks"]
 }
 
@@ -18,7 +17,7 @@ test "a beach can be made with the mouse, while the game waits" {
   tab = open_game()
   type_letters(tab, "CAR")
   open_maker(tab)
-  expect tab.attribute("The fox", "aria-description") == "Row 7, cell 6" and verdict(tab) == "Par 3"
+  expect place_of(tab, "The fox") == "Row 7, cell 6" and verdict(tab) == "Par 3"
   tab.hover("The fox")
   tab.pointer_down()
   scale = tab.bounding_box(css(".board")).width / 1000.0
@@ -28,7 +27,7 @@ test "a beach can be made with the mouse, while the game waits" {
   tab.type("Name", " Head Start ")
   tab.click("Save")
   expect tab.is_visible("Saved in My beaches.")
-  expect copy_link(tab, "Head Start") == "/#{head_start().to_code()}"
+  expect copy_link(tab, "Head Start") == link_to(head_start())
   tab.click("Back to the game")
   expect_head_start_beside_car(tab)
   tab.reload()
@@ -60,7 +59,7 @@ test "or by touch, with a drag or with two taps" {
   set_time_limit(120s)
   is_dragged = each(true, false)
   tab = open_phone(390, 800)
-  for letter in ["C", "A", "R"] { tab.tap(css(".keyboard button", text: letter)) }
+  tap_keys(tab, "C A R")
   tab.tap("Beaches")
   tab.tap("Make a beach")
   wait_out_double_tap()
@@ -150,7 +149,7 @@ test "if the browser won't save, the maker says so and gives the link, and can t
   for _ in 0..2 {
     tab.click("Save")
     expect tab.is_visible("Not saved") and not tab.is_visible("Saved in My beaches.")
-    expect path_of(tab.value("Link to Head Start")) == "/#{head_start().to_code()}"
+    expect path_of(tab.value("Link to Head Start")) == link_to(head_start())
     tab.click("Close")
   }
 

@@ -1,12 +1,11 @@
 import test_tabs { BrowserTab, css, role, wait }
 import ../helpers {
   choose_beach, choose_made, ending, head_start, made_beaches, open_game, open_list, open_maker,
-  open_phone, open_with_saved, press_keys, spell, type_letters, typed, verdict, wait_out_double_tap,
+  open_phone, open_with_saved, place_of, press_keys, spell, type_letters, typed, verdict,
+  wait_out_double_tap,
 }
 
 with test_tabs
-
-fn place(tab: BrowserTab, piece: Str) -> Text? { tab.attribute(piece, "aria-description") }
 
 fn save_as(tab: BrowserTab, name: Str, par: Str) {
   tab.type("Name", name)
@@ -29,7 +28,7 @@ test "a beach that's put back together is the same one, and a namesake is anothe
   tab.press("enter")
   tab.type("Add a stone", "carp")
   press_keys(tab, "enter down right right right right right right right")
-  expect place(tab, "Stone CARP") == "Row 5, cell 14"
+  expect place_of(tab, "Stone CARP") == "Row 5, cell 14"
   save_as(tab, "First Flutter", "Par 2")
   expect made_beaches(tab) == ["First Flutter Par 2, 3 chicks"]
 
@@ -71,7 +70,7 @@ test "a finger can add, move, resize and remove" {
   tab.tap("Make a beach")
   wait_out_double_tap()
   for control in ["Add a dune", "Move up", "Move right", "Larger"] { tab.tap(control) }
-  expect place(tab, css("#chosen")) == "Row 4, cell 9" and tab.is_visible("3 steps")
+  expect place_of(tab, css("#chosen")) == "Row 4, cell 9" and tab.is_visible("3 steps")
   tab.tap("Add a dune")
   expect tab.is_disabled("Add a dune")
   tab.tap("Remove")
@@ -100,7 +99,7 @@ test "a stone and a dune on one cell can each be touched" {
   open_maker(tab)
   for piece in ["Stone MONK", "Dune 1"] {
     tab.tap(piece)
-    expect tab.name_of(css("#chosen")) == piece and place(tab, css("#chosen")) == "Row 1, cell 2"
+    expect tab.name_of(css("#chosen")) == piece and place_of(tab, css("#chosen")) == "Row 1, cell 2"
   }
 }
 

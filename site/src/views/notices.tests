@@ -1,7 +1,7 @@
 import test_tabs { BoundingBox, BrowserTab, css, wait }
 import ../helpers {
-  ending, head_start, middle_of, open_link, open_phone, scene, screen_key, spell, steps, tap_at,
-  touch_screens, turns, wait_out_double_tap,
+  ending, head_start, link_to, middle_of, open_link, open_phone, scene, screen_key, spell, steps,
+  tap_at, touch_screens, turns, wait_out_double_tap,
 }
 import ../rules/beach { Stone }
 import ../rules/grid { cell }
@@ -37,15 +37,14 @@ test "or on the next beach, while the last one's notice shows" {
   tab.tap("Copy result")
   tab.tap("Next beach")
   tap_at_keys(tab, "S H E E T Enter")
-  expect scene(tab).ends_with("[SHEET] [] Your eggs 7") and tab.is_visible(notice)
-  expect tab.attribute("Beaches", "aria-description") == "Once Bitten"
+  expect scene(tab) == "Once Bitten [SHEET] [] Your eggs 7" and tab.is_visible(notice)
 }
 
 // The longest notice that there is.
 fn refuse_crowded_link(tab: BrowserTab) {
   var design = head_start()
   design.sketch.stones[0] = Stone { word: "BARNACLE", cell: cell(12, 6) }
-  open_link(tab, "/#{design.to_code()}")
+  open_link(tab, link_to(design))
   expect tab.has_text(css(".toast"), "BARNACLE has to be at least three steps from the fox.")
 }
 

@@ -1,8 +1,8 @@
 import test_tabs { BrowserTab, TestColor, css, wait }
 import ../helpers {
-  choose_made, head_start, open_link, open_with_saved, shows, tab_to, ending, guess, made_beaches,
-  open_game, open_maker, open_phone, press_keys, scene, spell, steps, tap_keys, turns, type_letters,
-  typed, verdict, wait_out_double_tap,
+  choose_made, ending, head_start, link_to, made_beaches, maker_layout, open_game, open_link,
+  open_maker, open_phone, open_with_saved, place_of, press_keys, scene, shows, spell, steps, tab_to,
+  take_hint, tap_keys, turns, type_letters, verdict, wait_out_double_tap, words_and_par,
 }
 import ../rules/helpers as rules { flutter_design, slowest_design }
 
@@ -33,12 +33,10 @@ fn try_head_start() -> BrowserTab {
 
 fn back_to_maker(tab: BrowserTab) { tab.click(css("header button", text: "Back to the maker")) }
 
-// The heading, the count, the open word, his guess and his steps from the nest.
-fn trial(tab: BrowserTab) -> Text {
-  "{tab.texts(css("h1, .count")).join(", ")} [{typed(tab)}] {guess(tab)} {steps(tab)}"
+fn expect_fresh_trial(tab: BrowserTab) {
+  expect scene(tab) == "Trial: Head Start [] [] Your eggs 4"
+  expect words_and_par(tab) == "0 words, par 2"
 }
-
-const fresh_trial = "Trial: Head Start, 0 words, par 2 [] Your eggs 4"
 
 fn expect_it_works(tab: BrowserTab, count: Str) {
   expect ending(tab) == "It works" and tab.texts(css(".ending p")) == [count]
@@ -47,7 +45,7 @@ fn expect_it_works(tab: BrowserTab, count: Str) {
 }
 
 fn expect_head_start_in_maker(tab: BrowserTab) {
-  expect tab.attribute("The fox", "aria-description") == "Row 7, cell 7"
+  expect place_of(tab, "The fox") == "Row 7, cell 7"
   expect tab.value("Name") == "Head Start" and verdict(tab) == "Par 2"
 }
 
@@ -60,10 +58,11 @@ fn expect_nothing_made_or_hatched(tab: BrowserTab) {
 test "a trial that's won says so, and leaves nothing behind" {
   set_time_limit(120s)
   tab = try_head_start()
-  expect trial(tab) == fresh_trial
+  expect_fresh_trial(tab)
   spell(tab, "CARPET")
   type_letters(tab, "WH")
-  expect trial(tab) == "Trial: Head Start, 1 word, par 2 [WH] WHISK 8"
+  expect scene(tab) == "Trial: Head Start [CARPET] [WH] WHISK 8"
+  expect words_and_par(tab) == "1 word, par 2"
   spell(tab, "ISKER")
   expect_it_works(tab, "2 words, par 2")
   tab.click(css(".ending button", text: "Back to the maker"))
@@ -85,9 +84,11 @@ test "the same by keys alone" {
   expect verdict(tab) == "Par 2"
   tab_to(tab, "Name")
   press_keys(tab, "shift+h e a d space shift+s t a r t tab tab enter")
-  expect trial(tab) == fresh_trial and tab.is_focused(css("#game"))
+  expect_fresh_trial(tab)
+  expect tab.is_focused(css("#game"))
   press_keys(tab, "c a r p e t enter w h")
-  expect trial(tab) == "Trial: Head Start, 1 word, par 2 [WH] WHISK 8"
+  expect scene(tab) == "Trial: Head Start [CARPET] [WH] WHISK 8"
+  expect words_and_par(tab) == "1 word, par 2"
   spell(tab, "ISKER")
   expect_it_works(tab, "2 words, par 2")
   press_keys(tab, "tab enter")
@@ -105,9 +106,10 @@ test "the same by touch" {
   tab.type("Name", "Head Start")
   wait(200ms)
   tab.tap("Try it")
-  expect trial(tab) == fresh_trial
+  expect_fresh_trial(tab)
   tap_keys(tab, "C A R P E T Enter W H")
-  expect trial(tab) == "Trial: Head Start, 1 word, par 2 [WH] WHISK 8"
+  expect scene(tab) == "Trial: Head Start [CARPET] [WH] WHISK 8"
+  expect words_and_par(tab) == "1 word, par 2"
   tap_keys(tab, "I S K E R Enter")
   expect_it_works(tab, "2 words, par 2")
   tab.tap(css(".ending button", text: "Back to the maker"))
@@ -128,7 +130,7 @@ test "no egg hatches in the picture, and a win over par can be tried again" {
   }
 
   tab.click("Try again")
-  expect trial(tab) == fresh_trial
+  expect_fresh_trial(tab)
 }
 
 test "a trial gives a beach no best result, and doesn't better the one that it has" {
@@ -144,7 +146,8 @@ test "a trial gives a beach no best result, and doesn't better the one that it h
   expect ending(tab) == "2 chicks hatched!"
   open_maker(tab)
   try_it(tab)
-  expect trial(tab) == fresh_trial and tab.count(css(".ending")) == 0
+  expect_fresh_trial(tab)
+  expect tab.count(css(".ending")) == 0
   spell(tab, "CARPET WHISKER")
   expect_it_works(tab, "2 words, par 2")
   back_to_maker(tab)
@@ -161,29 +164,32 @@ test "a trial that's lost can be tried again, and each Try it begins afresh" {
   expect tab.has_text(css(".ending"), "Rehearse a word before you type it")
   expect tab.texts(css(".ending button")) == ["Try again", "Back to the maker"]
   tab.click("Try again")
-  expect trial(tab) == "Trial: First Flutter, 0 words, par 3 [] Your eggs 3"
+  expect scene(tab) == "Trial: First Flutter [] [] Your eggs 3"
+  expect words_and_par(tab) == "0 words, par 3"
   type_letters(tab, "CAR")
   back_to_maker(tab)
   tab.focus("The fox")
   press_keys(tab, "left left")
   try_it(tab)
-  expect trial(tab) == "Trial: First Flutter, 0 words, par 4 [] Your eggs 2"
+  expect scene(tab) == "Trial: First Flutter [] [] Your eggs 2"
+  expect words_and_par(tab) == "0 words, par 4"
   expect tab.stored_keys(:local).is_empty()
 }
 
 test "a trial has hints, free moves and Start over, and no Backspace" {
   tab = try_head_start()
-  expect trial(tab) == fresh_trial and not tab.is_visible("Beaches")
-  tab.click("Hint")
-  wait(200ms)
+  expect_fresh_trial(tab)
+  expect not tab.is_visible("Beaches")
+  take_hint(tab)
   expect tab.has_text(css(".hint"), "You're 2 words from safety.")
   press_keys(tab, "c a backspace")
-  expect trial(tab) == "Trial: Head Start, 0 words, par 2 [CA] CARP 6"
+  expect scene(tab) == "Trial: Head Start [] [CA] CARP 6"
+  expect words_and_par(tab) == "0 words, par 2"
   tab.press("enter")
   expect steps(tab) == "3" and turns(tab) == ["CA unfinished: free move"]
   expect tab.name_of(css("#scene")).contains("with 1 scratch. PUFF")
   tab.click("Start over")
-  expect trial(tab) == fresh_trial
+  expect_fresh_trial(tab)
   expect tab.name_of(css("#scene")).contains("with 0 scratches. PUFF")
   tab.hover("Rehearse CARPET")
   expect tab.texts(css(".rehearsed .letters")) == ["CARPET"]
@@ -211,13 +217,6 @@ test "a trial doesn't come back after a reload" {
   expect tab.texts(css("h1")) == ["The Broken Wing Trick"] and made_beaches(tab).is_empty()
 }
 
-// Each piece and its place, and the chosen stones and words, in the order that they're shown.
-fn layout(tab: BrowserTab) -> List<Text> {
-  pieces = ["The fox", "The nest", "Dune 1", "Dune 2", "Stone CARP", "Stone PUFF", "Stone WHISK"]
-  pieces.map(piece => "{piece}: {tab.attribute(piece, "aria-description") else "nowhere"}")
-    + tab.texts(css(".piece, .picker"))
-}
-
 // A trial's beach has its dunes sorted and its name trimmed, and the maker's mustn't.
 test "the maker comes back just as it was left" {
   set_time_limit(120s)
@@ -225,13 +224,15 @@ test "the maker comes back just as it was left" {
   tab.click("Add a dune")
   press_keys(tab, "left left up")
   tab.type("Name", " Two  Dunes ")
-  (before, par) = (layout(tab), verdict(tab))
+  (before, tools, par) = (maker_layout(tab), tab.texts(css(".piece, .picker")), verdict(tab))
+  expect tab.count(css(".handle")) == 7
   tab.click("Save")
   try_it(tab)
   type_letters(tab, "CAR")
   expect tab.texts(css("h1")) == ["Trial: Two Dunes"] and not tab.is_visible("Save")
   back_to_maker(tab)
-  expect layout(tab) == before and tab.value("Name") == " Two  Dunes "
+  expect maker_layout(tab) == before and tab.texts(css(".piece, .picker")) == tools
+  expect tab.value("Name") == " Two  Dunes "
   expect tab.texts(css(".verdict")) == [par] and tab.is_visible("Copy link to Two Dunes")
 }
 
@@ -240,15 +241,15 @@ test "the game waits through a trial, with its letters and its hint" {
   tab = open_game()
   spell(tab, "CARPET")
   type_letters(tab, "PU")
-  tab.click("Hint")
-  wait(200ms)
+  take_hint(tab)
   (hint, kept) = (tab.texts(css(".hint")), tab.stored(:local, "game"))
   expect hint.size == 1 and kept is not none
   open_maker(tab)
   make_head_start(tab)
   for words in ["CARPET WHISKER", "ZZZZ", "CA"] {
     try_it(tab)
-    expect trial(tab) == fresh_trial and tab.count(css(".hint")) == 0
+    expect_fresh_trial(tab)
+    expect tab.count(css(".hint")) == 0
     tab.click("Start over")
     spell(tab, words)
     back_to_maker(tab)
@@ -296,12 +297,13 @@ test "on a phone, a trial opens with its heading, the way back and the beach in 
 
 test "a link leaves a trial alone until Play, which makes no game of it" {
   set_time_limit(120s)
-  link = "/#{head_start().to_code()}"
+  link = link_to(head_start())
   tab = try_head_start()
   spell(tab, "CARPET")
   open_link(tab, link)
   tab.click("Not now")
-  expect trial(tab) == "Trial: Head Start, 1 word, par 2 [] Your eggs 6"
+  expect scene(tab) == "Trial: Head Start [CARPET] [] Your eggs 6"
+  expect words_and_par(tab) == "1 word, par 2"
   open_link(tab, link)
   tab.click("Play")
   expect scene(tab) == "Head Start [] [] Your eggs 4" and not tab.is_visible("Back to the maker")
@@ -321,7 +323,7 @@ test "a game that's waiting on a link's own beach carries on, under the link's n
   try_it(tab)
   spell(tab, "CARPET PUFFIN")
   wait(1s)
-  open_link(tab, "/#{flutter_design("Sent Back", 1).to_code()}")
+  open_link(tab, link_to(flutter_design("Sent Back", 1)))
   tab.click("Play")
   wait(300ms)
   expect scene(tab) == "Sent Back [] [CA] CARP 6"
@@ -350,8 +352,7 @@ test "the largest beach can be tried" {
   (played, before) = (turns(tab), steps(tab))
   open_maker(tab)
   try_it(tab)
-  tab.click("Hint")
-  wait(200ms)
+  take_hint(tab)
   expect tab.has_text(css(".hint"), "You're 6 words from safety.")
   spell(tab, "BARNYARD")
   expect turns(tab) == played and steps(tab) == before and tab.is_visible("1 word, par 6")
