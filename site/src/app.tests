@@ -1,5 +1,8 @@
 import test_tabs { BrowserTab, css, wait }
-import ./helpers { guess, open_game, spell, steps, take_hint, turns, type_letters, typed }
+import ./helpers {
+  guess, open_game, spell, steps, take_hint, turns, type_letters, typed, wait_for_ending,
+  wait_for_hint, wait_for_other_tabs,
+}
 
 with test_tabs
 
@@ -59,7 +62,9 @@ test "no other key, control or passing event drops a letter or ends the word" {
   ]
   for control in controls {
     tab.click(control)
-    wait(200ms)
+
+    // Hint is the slowest of these to act.
+    wait_for_hint()
     expect_still_at_car(tab)
   }
 
@@ -71,7 +76,7 @@ test "no other key, control or passing event drops a letter or ends the word" {
 
   // A win in another tab changes which beach a visit would begin at.
   spell(open_game(), "CARPET PUFFIN WHISKER")
-  wait(200ms)
+  wait_for_other_tabs()
   expect_still_at_car(tab)
   spell(tab, "PET")
   expect turns(tab) == ["CARPET"]
@@ -122,7 +127,7 @@ test "Enter gives a word up when a hint that was asked for by keyboard says so" 
   type_letters(tab, "Z")
   tab.focus("Hint")
   tab.key_down("enter")
-  wait(200ms)
+  wait_for_hint()
   expect tab.has_text(css(".hint"), "Give this word up with Enter.")
 
   // The Enter that pressed the button mustn't also end the word.
@@ -154,12 +159,12 @@ test "a hint lasts for one word, and costs the third chick until the next attemp
   take_hint(tab)
   expect tab.texts(css(".hint")) == ["WHISKER will finish the job."]
   spell(tab, "WHISKER")
-  wait(2s)
+  wait_for_ending()
   expect tab.count(css(".hint")) == 0 and tab.is_visible("2 chicks hatched!")
   expect tab.is_disabled("Hint")
   tab.click("Start over")
   spell(tab, "CARPET PUFFIN WHISKER")
-  wait(2s)
+  wait_for_ending()
   expect tab.is_visible("3 chicks hatched!")
 }
 
@@ -189,10 +194,10 @@ test "a hint that's still being thought of isn't charged to the next attempt" {
   tab.click("Hint")
   expect tab.is_visible("Thinking…")
   tab.click("Start over")
-  wait(200ms)
+  wait_for_hint()
   expect tab.count(css(".hint")) == 0
   spell(tab, "CARPET PUFFIN WHISKER")
-  wait(2s)
+  wait_for_ending()
   expect tab.is_visible("3 chicks hatched!")
 }
 

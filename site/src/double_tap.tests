@@ -1,7 +1,7 @@
 import test_tabs { BrowserTab, css, role, wait }
 import ./helpers {
   double_tap_at, ending, head_start, link_to, maker_layout, middle_of, open_game, open_link,
-  open_maker, open_phone, place_of, spell, tap_at, verdict,
+  open_maker, open_phone, place_of, spell, tap_at, verdict, wait_for_par,
 }
 import ./picture/layout { Point }
 
@@ -17,7 +17,7 @@ test "a double tap on the ending's Back to the maker moves nothing, and a later 
   tab = open_phone(1180, 700)
   choose_the_fox(tab)
   tab.tap("Move right")
-  wait(200ms)
+  wait_for_par()
   tab.tap("Try it")
   spell(tab, "CARPET WHISKER")
   expect ending(tab) == "It works"

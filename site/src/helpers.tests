@@ -35,6 +35,29 @@ pub fn touch_screens() -> List<(Int, Int)> {
   sizes
 }
 
+// A hint is worked out 50 ms after it's asked for.
+pub fn wait_for_hint() { wait(200ms) }
+
+// A worker finds the par of a beach in the maker, in My beaches or in a link.
+pub fn wait_for_par() { wait(200ms) }
+
+pub fn wait_for_clipboard() { wait(200ms) }
+
+// What one tab saves takes a moment to be heard of in another.
+pub fn wait_for_other_tabs() { wait(200ms) }
+
+// Two frames, at the rate that these tests' tabs have.
+pub fn wait_for_frames() { wait(200ms) }
+
+// Long enough for him to run where the letters lead, and turn around.
+pub fn wait_for_fox() { wait(2s) }
+
+// The ending shows 1.2 seconds after a game is over.
+pub fn wait_for_ending() { wait(2s) }
+
+// After this, another press can't be taken for the second half of a double tap.
+pub fn wait_out_double_tap() { wait(550ms) }
+
 // A space presses the space bar, which ends a word.
 pub fn type_letters(tab: BrowserTab, letters: Str) {
   for key in letters.lower_ascii().chars {
@@ -90,7 +113,7 @@ pub fn spell(tab: BrowserTab, words: Str) {
 
 pub fn take_hint(tab: BrowserTab) {
   tab.click("Hint")
-  wait(200ms)
+  wait_for_hint()
 }
 
 pub fn typed(tab: BrowserTab) -> Text { tab.texts(css(".tiles span")).join("") }
@@ -123,7 +146,7 @@ pub fn scene(tab: BrowserTab) -> Text {
 }
 
 pub fn ending(tab: BrowserTab) -> Text {
-  wait(2s)
+  wait_for_ending()
   tab.texts(css(".ending h2")).join("")
 }
 
@@ -135,10 +158,9 @@ pub fn open_with_saved(designs: [Design]) -> BrowserTab {
   tab
 }
 
-// Opens the list, and waits for the pars of the made beaches.
 pub fn open_list(tab: BrowserTab) {
   tab.click("Beaches")
-  wait(200ms)
+  wait_for_par()
 }
 
 // The first of My beaches is number 1.
@@ -146,9 +168,6 @@ pub fn choose_made(tab: BrowserTab, number: Int) {
   open_list(tab)
   tab.click(css(".mine li:nth-child({number}) .choice"))
 }
-
-// Waits until another press can't be taken for the second half of a double tap.
-pub fn wait_out_double_tap() { wait(550ms) }
 
 pub fn open_maker(tab: BrowserTab) {
   tab.click("Beaches")
@@ -158,7 +177,7 @@ pub fn open_maker(tab: BrowserTab) {
 
 // What the maker says of its beach, once it has had time to work that out.
 pub fn verdict(tab: BrowserTab) -> Text {
-  wait(200ms)
+  wait_for_par()
   tab.texts(css(".verdict")).join("")
 }
 
@@ -187,7 +206,7 @@ pub fn path_of(link: Str) -> Text {
 
 pub fn copy_link(tab: BrowserTab, name: Str) -> Text {
   tab.click("Copy link to {name}")
-  wait(200ms)
+  wait_for_clipboard()
   path_of(tab.copied() else panic("nothing was copied"))
 }
 
@@ -196,7 +215,7 @@ pub fn link_to(design: Design) -> Text { "/#{design.to_code()}" }
 
 pub fn open_link(tab: BrowserTab, link: Str) {
   tab.visit(link)
-  wait(200ms)
+  wait_for_par()
 }
 
 // Each entry of My beaches, with its chicks if it can be played.

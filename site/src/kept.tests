@@ -1,8 +1,8 @@
-import test_tabs { BrowserTab, css, wait }
+import test_tabs { css, wait }
 import time
 import ./helpers {
   beach_name, choose_beach, ending, open_game, scene, spell, steps, take_hint, turns, type_letters,
-  typed,
+  typed, wait_for_ending, wait_for_other_tabs,
 }
 import ./rules/game { Game }
 import ./rules/solver
@@ -114,7 +114,7 @@ test "a new tab opens with the latest game, and no tab changes another's" {
   expect scene(second) == "First Flutter [] [CAR] CARP 6"
   choose_beach(second, "Once Bitten")
   type_letters(second, "MO")
-  wait(200ms)
+  wait_for_other_tabs()
   expect scene(first) == "First Flutter [] [CAR] CARP 6"
   expect scene(open_game()) == "Once Bitten [] [MO] MONK 5"
 }
@@ -127,7 +127,7 @@ test "two tabs can take turns at their own games, and one's end leaves the other
     type_letters(second, "ZEB"[i..i + 1])
   }
 
-  wait(200ms)
+  wait_for_other_tabs()
   expect scene(first) == "First Flutter [] [CAR] CARP 6" and steps(second) == "0"
   expect scene(open_game()) == first_visit
   spell(first, "PET")
@@ -173,7 +173,7 @@ test "a damaged game is ignored, and the best results are untouched" {
   (part, damage) = each(("}", ""), ("MO", "mo"), ("Once Bitten", "Twice Shy"))
   tab = open_game()
   spell(tab, "CARPET PUFFIN WHISKER")
-  wait(2s)
+  wait_for_ending()
   tab.click("Next beach")
   type_letters(tab, "MO")
   text = tab.stored(:local, storage_key) else panic("nothing was kept")

@@ -1,7 +1,8 @@
-import test_tabs { BrowserTab, css, open_tab, wait }
+import test_tabs { BrowserTab, css, open_tab }
 import ./helpers {
   beach_name, choose_beach, choose_made, copy_link, ending, head_start, link_to, made_beaches,
   open_game, open_link, open_list, open_with_saved, path_of, scene, spell, type_letters,
+  wait_for_clipboard, wait_for_frames, wait_for_par,
 }
 import ./rules/helpers as rules { flutter_design, slowest_design }
 import ./rules/levels { levels }
@@ -54,7 +55,7 @@ test "a link changes nothing until Play, and a reload doesn't ask again" {
   spell(tab, "CARPET WHISKER")
   expect ending(tab) == "3 chicks hatched!"
   tab.click("Copy result")
-  wait(200ms)
+  wait_for_clipboard()
   result = tab.copied() else panic("nothing was copied")
   [title, score, address] = result.lines() else panic("it isn't three lines")
   expect title == "The Broken Wing Trick: Head Start" and score == "🐣🐣🐣 2 words, par 2"
@@ -68,7 +69,7 @@ test "a link opens in a new tab too, where the keys can answer it" {
   )
   type_letters(open_game(), "CARPET")
   tab = open_tab(link_to(head_start()))
-  wait(200ms)
+  wait_for_par()
   expect offered(tab) == ["Head Start", "Par 2"]
   tab.press(key)
   tab.press("enter")
@@ -106,7 +107,7 @@ test "a link that's cut off, or holds a beach that isn't playable, is refused" {
 test "a bad link in a new tab says so, and opens the game that was kept" {
   open_friend().close()
   tab = open_tab("/#beach-oops", browser: "friend")
-  wait(200ms)
+  wait_for_frames()
   expect tab.has_text(css(".toasts"), "That link can't be read.") and scene(tab) == once_bitten_mo
 }
 

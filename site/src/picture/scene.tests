@@ -1,14 +1,13 @@
 // These read his guess back from the canvas. Each place is worked out by hand: a cell's center is
 // at (80 + 30 × column, 92 + 48 × row), and his bubble is 96 above that and 6 ahead of it.
 import test_tabs { BrowserTab, TestColor, css, wait }
-import ../helpers { choose_beach, color_at, guess, open_game, red, shows, teal, type_letters }
+import ../helpers {
+  choose_beach, color_at, guess, open_game, red, shows, teal, type_letters, wait_for_fox,
+}
 
 with test_tabs
 
 const cream = TestColor { r: 255, g: 250, b: 240 }
-
-// Long enough for him to get there, and turn around.
-fn wait_for_fox() { wait(2s) }
 
 // Once he has stopped, the panel names this stone, and a whole bubble of just its length is
 // centered here, with ink for each letter. The letters are 19.3 high, and 25.8 on a phone.

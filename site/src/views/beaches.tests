@@ -1,6 +1,7 @@
-import test_tabs { BrowserTab, css, wait }
+import test_tabs { BrowserTab, css }
 import ../helpers {
   beach_name, choose_beach, ending, guess, open_game, spell, steps, turns, type_letters, typed,
+  wait_for_ending,
 }
 import ../rules/game { Game }
 import ../rules/solver
@@ -22,7 +23,7 @@ test "the header shows the beach's name where there's room, and always gives it 
 test "Enter goes on to the next beach, where the fox remembers nothing" {
   tab = open_game()
   spell(tab, "CARPET PUFFIN WHISKER")
-  wait(2s)
+  wait_for_ending()
   tab.press("enter")
   expect beach_name(tab) == "Once Bitten" and steps(tab) == "4" and turns(tab).is_empty()
   type_letters(tab, "S")
@@ -100,7 +101,7 @@ test "the last beach leads back to the list" {
   tab = open_game()
   choose_beach(tab, "The Old Fox")
   spell(tab, "CARAT GRAVEL CARTON PLATEAU PLANT GRANNY")
-  wait(2s)
+  wait_for_ending()
   tab.click("Choose a beach")
   expect chicks_on(tab, "The Old Fox") == "3 chicks"
 }
@@ -117,7 +118,7 @@ test "today's tide goes by the player's own date, and doesn't count among the tw
   tide = tides.level_for(time.Date.of(2027, 2, 28) else panic("no such day"))
   plan = solver.solve(Game(tide.beach)) else panic("no plan")
   spell(tab, plan.join(" "))
-  wait(2s)
+  wait_for_ending()
   tab.click("Choose a beach")
   expect chicks_on(tab, "Tide of 2027-02-28") == "3 chicks"
     and tab.is_visible("0 of 36 chicks hatched")

@@ -1,6 +1,7 @@
 import test_tabs { BrowserTab, css, wait }
 import ../helpers {
   choose_beach, guess, open_game, spell, steps, take_hint, turns, type_letters, typed,
+  wait_for_ending,
 }
 
 with test_tabs
@@ -12,14 +13,14 @@ test "a clean win in par hatches all three chicks" {
   spell(tab, "CARPET PUFFIN WHISKER")
   expect tab.is_visible("He's lost in the dunes. Your eggs are safe!")
     and guess(tab) == "He gives up"
-  wait(2s)
+  wait_for_ending()
   expect tab.is_visible("3 chicks hatched!") and feats_done(tab).size == 3
 }
 
 test "a win with a stumble, over par, hatches one chick" {
   tab = open_game()
   spell(tab, "WHISKER Z CARPET PUFFIN WHISKER WHISKER")
-  wait(2s)
+  wait_for_ending()
   expect tab.is_visible("1 chick hatched!")
   expect feats_done(tab) == ["Done: Lead the fox into the dunes"]
 }
@@ -31,7 +32,7 @@ test "a win with a stumble hatches one chick, even in fewer words than par" {
   choose_beach(tab, "Twin Dunes")
   if is_helped { take_hint(tab) }
   spell(tab, "STAM LIMBO STATUS")
-  wait(2s)
+  wait_for_ending()
   expect tab.is_visible("1 chick hatched!")
   expect tab.texts(css(".ending li")) == [
     "Done: Lead the fox into the dunes",
@@ -44,7 +45,7 @@ test "a win with a stumble hatches one chick, even in fewer words than par" {
 
   tab.click("Start over")
   spell(tab, "MUSTARD STAMPEDE LIMBO STATUS")
-  wait(2s)
+  wait_for_ending()
   expect tab.is_visible("3 chicks hatched!") and feats_done(tab).size == 3
 }
 
@@ -55,7 +56,7 @@ test "two chicks that a stumble earned under the old rule are kept" {
   tab.reload()
   choose_beach(tab, "Sherbet Sands")
   spell(tab, "HARPY SHERBET SHELF SHERRY")
-  wait(2s)
+  wait_for_ending()
   expect tab.is_visible("1 chick hatched!")
   expect tab.has_text(css(".ending"), "Do it in 5 words, with no free move or hint")
   tab.click("Copy result")
@@ -68,7 +69,7 @@ test "two chicks that a stumble earned under the old rule are kept" {
 test "a clean win over par misses only the chick for par" {
   tab = open_game()
   spell(tab, "CARPET CARPET PUFFIN WHISKER")
-  wait(2s)
+  wait_for_ending()
   expect tab.is_visible("2 chicks hatched!")
   expect feats_done(tab) == ["Done: Lead the fox into the dunes", "Done: Give him no free moves"]
 }
@@ -77,7 +78,7 @@ test "the rest of a fatal word doesn't start a new game, but a later Enter does"
   tab = open_game()
   spell(tab, "ZEBRA")
   expect typed(tab) == "ZEB" and steps(tab) == "0"
-  wait(2s)
+  wait_for_ending()
   expect tab.is_visible("He found the nest")
   type_letters(tab, "CA")
   tab.press("enter")
@@ -89,7 +90,7 @@ test "the rest of a fatal word doesn't start a new game, but a later Enter does"
 test "a loss by a free move says so" {
   tab = open_game()
   spell(tab, "ZE")
-  wait(2s)
+  wait_for_ending()
   expect tab.has_text(css(".ending"), "his free move took him all the way")
 }
 
@@ -104,7 +105,7 @@ test "starting over during the pause leaves no ending to turn up later" {
 test "the result can be copied for a friend, without the words" {
   tab = open_game()
   spell(tab, "CARPET CARPET PUFFIN WHISKER")
-  wait(2s)
+  wait_for_ending()
   tab.click("Copy result")
   expect test_tabs.becomes_true(2s, () => tab.is_visible("Copied."))
   expect tab.copied() == "The Broken Wing Trick: First Flutter\n🐣🐣🥚 4 words, par 3"

@@ -2,7 +2,8 @@ import random { Rng }
 import test_tabs { BrowserTab, css, wait }
 import ../helpers {
   choose_beach, double_tap_at, guess, middle_of, open_maker, open_phone, screen_key, spell, steps,
-  tap_at, tap_keys, touch_screens, turns, type_letters, typed,
+  tap_at, tap_keys, touch_screens, turns, type_letters, typed, wait_for_ending, wait_for_frames,
+  wait_for_hint,
 }
 import ../picture/layout { Point }
 import ../rules/game { Game }
@@ -197,7 +198,7 @@ test "a key counts at once after a tap just above it, even one that moves its bu
   (hint, key) = (tab.bounding_box("Hint"), tab.bounding_box(screen_key("W")))
   x = key.x + key.width / 2.0
   tap_at(tab, Point { x, y: hint.y + hint.height - 2.0 })
-  wait(200ms)
+  wait_for_hint()
   expect tab.bounding_box("Hint").y != hint.y
   tap_at(tab, Point { x, y: key.y + 4.0 })
   expect typed(tab) == "W"
@@ -207,7 +208,7 @@ test "the beach, the guess, the words and the keys are all on the screen at once
   (width, height) = each((360, 700), (390, 780), (844, 390), (820, 1180), (1024, 768))
   tab = open_phone(width, height)
   choose_beach(tab, "Sherbet Sands")
-  wait(200ms)
+  wait_for_frames()
   expect not tab.overflows_horizontally(css("html"))
   keys = tab.bounding_box(css(".keyboard"))
   expect keys.y + keys.height <= F64(height)
@@ -228,10 +229,10 @@ test "on a phone on its side, a hint and the ending appear where they can be rea
   set_time_limit(120s)
   tab = open_phone(667, 331)
   tab.tap("Hint")
-  wait(200ms)
+  wait_for_hint()
   expect_below_panel(tab, ".hint")
   spell(tab, "CARPET PUFFIN WHISKER")
-  wait(2s)
+  wait_for_ending()
   expect_below_panel(tab, ".ending")
 }
 

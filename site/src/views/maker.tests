@@ -1,7 +1,7 @@
-import test_tabs { BrowserTab, css, wait }
+import test_tabs { BrowserTab, css }
 import ../helpers {
   choose_beach, copy_link, head_start, link_to, made_beaches, open_game, open_maker, open_phone,
-  path_of, place_of, press_keys, scene, tab_to, tap_keys, type_letters, verdict,
+  path_of, place_of, press_keys, scene, tab_to, tap_keys, type_letters, verdict, wait_for_par,
   wait_out_double_tap,
 }
 import ../rules/levels { levels }
@@ -145,7 +145,7 @@ test "if the browser won't save, the maker says so and gives the link, and can t
   open_maker(tab)
   tab.press_in("The fox", "right")
   tab.type("Name", "Head Start")
-  wait(200ms)
+  wait_for_par()
   for _ in 0..2 {
     tab.click("Save")
     expect tab.is_visible("Not saved") and not tab.is_visible("Saved in My beaches.")
@@ -170,7 +170,7 @@ test "two tabs can make beaches at once, and neither touches the game that's kep
     tab.type("Name", key)
   }
 
-  wait(200ms)
+  wait_for_par()
   first.click("Save")
   second.click("Save")
   second.reload()

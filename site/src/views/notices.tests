@@ -1,7 +1,7 @@
-import test_tabs { BoundingBox, BrowserTab, css, wait }
+import test_tabs { BoundingBox, BrowserTab, css }
 import ../helpers {
   ending, head_start, link_to, middle_of, open_link, open_phone, scene, screen_key, spell, steps,
-  tap_at, touch_screens, turns, wait_out_double_tap,
+  tap_at, touch_screens, turns, wait_for_ending, wait_out_double_tap,
 }
 import ../rules/beach { Stone }
 import ../rules/grid { cell }
@@ -86,7 +86,7 @@ test "on a screen of any shape, notices can be read and leave the keys and his g
   words = each("CARPET", "CARPET PUFFIN WHISKER")
   tab = open_phone(390, 780)
   spell(tab, words)
-  wait(2s)
+  wait_for_ending()
   pile_up_notices(tab)
 
   var faults = List<Text>()

@@ -1,7 +1,10 @@
 // These read the canvas back. Each place is worked out by hand: a cell's center is at
 // (80 + 30 × column, 92 + 48 × row), and on the first beach the fox starts at (380, 380).
 import test_tabs { BrowserTab, TestColor, css, wait }
-import ../helpers { choose_beach, color_at, open_game, red, shows, spell, teal, type_letters }
+import ../helpers {
+  choose_beach, color_at, open_game, red, shows, spell, teal, type_letters, wait_for_fox,
+  wait_for_frames,
+}
 
 with test_tabs
 
@@ -22,7 +25,7 @@ test "the fox is drawn where the letters have led him, and goes back for a new g
   wait(300ms)
   expect is_fox_at(tab, 380.0, 380.0)
   type_letters(tab, "CARP")
-  wait(2s)
+  wait_for_fox()
   expect is_fox_at(tab, 620.0, 380.0) and not is_fox_at(tab, 380.0, 380.0)
   tab.click("Start over")
   wait(300ms)
@@ -67,7 +70,7 @@ test "with reduced motion he's there at once" {
   tab = open_game()
   tab.set_reduced_motion(true)
   type_letters(tab, "CARP")
-  wait(200ms)
+  wait_for_frames()
   expect is_fox_at(tab, 620.0, 380.0)
 }
 
@@ -140,7 +143,7 @@ test "after a reload he's simply there, with his tracks and his scratches" {
   tab = open_game()
   spell(tab, "CARPET")
   type_letters(tab, "PU")
-  wait(2s)
+  wait_for_fox()
   before = sample_of_sand(tab)
   expect before.any(color => color.a > 0)
   tab.reload()

@@ -2,7 +2,8 @@ import test_tabs { BrowserTab, TestColor, css, wait }
 import ../helpers {
   choose_made, ending, head_start, link_to, made_beaches, maker_layout, open_game, open_link,
   open_maker, open_phone, open_with_saved, place_of, press_keys, scene, shows, spell, steps, tab_to,
-  take_hint, tap_keys, turns, type_letters, verdict, wait_out_double_tap, words_and_par,
+  take_hint, tap_keys, turns, type_letters, verdict, wait_for_hint, wait_for_par,
+  wait_out_double_tap, words_and_par,
 }
 import ../rules/helpers as rules { flutter_design, slowest_design }
 
@@ -20,7 +21,7 @@ fn make_head_start(tab: BrowserTab) {
 }
 
 fn try_it(tab: BrowserTab) {
-  wait(200ms)
+  wait_for_par()
   tab.click("Try it")
 }
 
@@ -104,7 +105,7 @@ test "the same by touch" {
   wait_out_double_tap()
   for control in ["The fox", "Move right"] { tab.tap(control) }
   tab.type("Name", "Head Start")
-  wait(200ms)
+  wait_for_par()
   tab.tap("Try it")
   expect_fresh_trial(tab)
   tap_keys(tab, "C A R P E T Enter W H")
@@ -271,7 +272,7 @@ test "a trial's hint costs the game nothing, even one that's still being thought
   expect tab.is_visible("Thinking…") == (pause == 0ms)
   tab.press("backspace")
   back_to_maker(tab)
-  wait(200ms)
+  wait_for_hint()
   tab.click("Back to the game")
   expect tab.count(css(".hint")) == 0 and tab.is_visible("Type one of your words.")
   spell(tab, "CARPET PUFFIN WHISKER")
