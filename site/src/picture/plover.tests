@@ -8,7 +8,7 @@ fn settled_after(letters: Str) -> (Plover, Point) {
   (plover, center_of(game.fox))
 }
 
-test "she feigns ahead of him while he's lured, and flies up when he turns back" {
+test "the plover feigns ahead of the fox while he's lured, and flies up when he turns back" {
   expect settled_after("").0.pose == :standing
   (plover, fox) = settled_after("CAR")
   expect plover.pose == :feigning and plover.place.x > fox.x and plover.facing == 1.0

@@ -10,7 +10,7 @@ test "a code that's cut short anywhere can't be read" {
   for size in 0..code.size { expect Design.from_code(code[..size]) is none }
 }
 
-test "nor can one with a place that's off the grid, or a part missing" {
+test "a code can't be read if it has a place that's off the grid, or a part missing" {
   (part, damage) = each(
     (`"column":6`, `"column":30`),
     (`"column":6`, `"column":7`),

@@ -16,7 +16,7 @@ test "none of the twelve beaches has a flaw" {
   expect in_sketch(Sketch.of(levels[each(0..levels.size)].beach)) is none
 }
 
-test "nor has a year of tides" {
+test "no tide in a whole year has a flaw" {
   set_time_limit(120s)
   for offset in 0..365 {
     date = Date.of(2027, 1, 1)?.plus_days(offset) else panic("no such day")

@@ -32,7 +32,7 @@ test "a made beach's result goes by what lies on it, and isn't among the 36" {
 }
 
 // If a key changed, the results that players have under it would be lost.
-test "keys stay as they are" {
+test "the keys that results are saved under stay as they are" {
   expect levels[0].key() == "First Flutter"
   expect made(flutter_design("Head Start", 1)).key()
     == `made {"nest":{"column":6,"row":8},"fox_start":{"column":12,"row":6},`

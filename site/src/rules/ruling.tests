@@ -17,14 +17,14 @@ test "moving the fox changes First Flutter's par" {
     == ["par 4", "par 3", "par 2", "par 1", "The fox is in the dunes."]
 }
 
-test "its dune can shrink by one step, but not by two" {
+test "First Flutter's dune can shrink by one step, but not by two" {
   (radius, expected) = each((3, "par 3"), (2, no_win))
   var design = Design.of(levels[0])
   design.sketch.dunes[0].radius = radius
   expect outcome(design) == expected
 }
 
-test "WHISK can't go a step up and left" {
+test "First Flutter's WHISK is too near CARP if it goes a step up and left" {
   var design = Design.of(levels[0])
   design.sketch.stones[2].cell = cell(27, 5)
   expect outcome(design) == "WHISK is too near CARP."

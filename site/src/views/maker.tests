@@ -34,7 +34,7 @@ test "a beach can be made with the mouse, while the game waits" {
   expect_head_start_beside_car(tab)
 }
 
-test "or by keys alone" {
+test "a beach can be made by keys alone, while the game waits" {
   set_time_limit(120s)
   tab = open_game()
   type_letters(tab, "CAR")
@@ -55,7 +55,7 @@ test "or by keys alone" {
   expect scene(tab) == "First Flutter [CARPET] [] Your eggs 5"
 }
 
-test "or by touch, with a drag or with two taps" {
+test "a beach can be made by touch, with a drag or with two taps, while the game waits" {
   set_time_limit(120s)
   is_dragged = each(true, false)
   tab = open_phone(390, 800)

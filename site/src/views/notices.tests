@@ -26,7 +26,7 @@ test "a word can be tapped out while a refused link's notice shows" {
   expect not tab.bounding_box(css(".toast")).overlaps(tab.bounding_box(css(".mind")))
 }
 
-test "or on the next beach, while the last one's notice shows" {
+test "a word can be tapped out on the next beach, while the last one's notice shows" {
   set_time_limit(120s)
   (is_storage_full, notice) =
     each((false, "Copied."), (true, "Your changes couldn't be saved on this device."))

@@ -66,7 +66,7 @@ test "each trick scratches one more letter of the stone that fooled him" {
   expect not shows(tab, red, 719.0, 110.0, length: 3)
 }
 
-test "with reduced motion he's there at once" {
+test "with reduced motion the fox is drawn at once where the letters lead" {
   tab = open_game()
   tab.set_reduced_motion(true)
   type_letters(tab, "CARP")
@@ -139,7 +139,7 @@ test "another beach has its own dunes" {
 }
 
 // A replay would take him half a second to get there, and a scratch nearly as long to show.
-test "after a reload he's simply there, with his tracks and his scratches" {
+test "after a reload the fox, his tracks and the scratches are drawn with no replay" {
   tab = open_game()
   spell(tab, "CARPET")
   type_letters(tab, "PU")

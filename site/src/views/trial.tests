@@ -72,7 +72,7 @@ test "a trial that's won says so, and leaves nothing behind" {
   expect_nothing_made_or_hatched(tab)
 }
 
-test "the same by keys alone" {
+test "a trial can be begun, won and left by keys alone, and leaves nothing behind" {
   set_time_limit(180s)
   tab = open_game()
   for control in ["Beaches", "Make a beach"] {
@@ -98,7 +98,7 @@ test "the same by keys alone" {
   expect_nothing_made_or_hatched(tab)
 }
 
-test "the same by touch" {
+test "a trial can be begun, won and left by touch, and leaves nothing behind" {
   set_time_limit(180s)
   tab = open_phone(390, 800)
   for control in ["Beaches", "Make a beach"] { tab.tap(control) }
