@@ -1,8 +1,8 @@
 import test_tabs { BrowserTab, css, open_tab }
 import ./helpers {
   beach_name, choose_beach, choose_made, copy_link, ending, head_start, link_to, made_beaches,
-  open_game, open_link, open_list, open_with_saved, path_of, scene, spell, type_letters,
-  wait_for_clipboard, wait_for_frames, wait_for_par,
+  open_game, open_link, open_list, open_maker, open_with_saved, path_of, place_of, press_keys,
+  scene, spell, type_letters, verdict, wait_for_clipboard, wait_for_frames, wait_for_par,
 }
 import ./rules/helpers as rules { flutter_design, slowest_design }
 import ./rules/levels { levels }
@@ -33,6 +33,16 @@ fn all_that_is_kept(tab: BrowserTab) -> List<Text?> {
   tab.stored_keys(:local).map(key => tab.stored(:local, key))
 }
 
+fn expect_head_start_result(tab: BrowserTab, link: Str) {
+  expect ending(tab) == "3 chicks hatched!"
+  tab.click("Copy result")
+  wait_for_clipboard()
+  result = tab.copied() else panic("nothing was copied")
+  [title, score, address] = result.lines() else panic("it isn't three lines")
+  expect title == "The Broken Wing Trick: Head Start" and score == "🐣🐣🐣 2 words, par 2"
+  expect path_of(address) == link
+}
+
 test "a link changes nothing until Play, and a reload doesn't ask again" {
   set_time_limit(180s)
   link = link_copied_from(head_start())
@@ -53,13 +63,7 @@ test "a link changes nothing until Play, and a reload doesn't ask again" {
   tab.reload()
   expect tab.count(css(".notice")) == 0 and made_beaches(tab) == ["Head Start Par 2, 0 chicks"]
   spell(tab, "CARPET WHISKER")
-  expect ending(tab) == "3 chicks hatched!"
-  tab.click("Copy result")
-  wait_for_clipboard()
-  result = tab.copied() else panic("nothing was copied")
-  [title, score, address] = result.lines() else panic("it isn't three lines")
-  expect title == "The Broken Wing Trick: Head Start" and score == "🐣🐣🐣 2 words, par 2"
-  expect path_of(address) == link
+  expect_head_start_result(tab, link)
 }
 
 test "a link opens in a new tab too, where the keys can answer it" {
@@ -136,6 +140,60 @@ test "Play takes back no letter of a game on the link's own beach" {
   open_link(tab, link_to(head_start()))
   tab.click("Play")
   expect scene(tab) == "Head Start [] [CA] CARP 6"
+}
+
+test "a link leaves the maker's draft alone until Play, which drops it" {
+  set_time_limit(120s)
+  tab = open_game()
+  type_letters(tab, "CAR")
+  open_maker(tab)
+  tab.focus("The fox")
+  press_keys(tab, "left left")
+  tab.type("Name", "Draft")
+  open_link(tab, link_to(head_start()))
+  tab.click("Not now")
+  expect tab.value("Name") == "Draft" and place_of(tab, "The fox") == "Row 7, cell 4"
+  expect verdict(tab) == "Par 4"
+
+  open_link(tab, link_to(head_start()))
+  tab.click("Play")
+  type_letters(tab, "C")
+  expect scene(tab) == "Head Start [] [C] CARP 5"
+  expect made_beaches(tab) == ["Head Start Par 2, 0 chicks"]
+  open_maker(tab)
+  expect tab.value("Name") == "Head Start" and place_of(tab, "The fox") == "Row 7, cell 7"
+}
+
+test "a link's Play closes the dialog that was open, and the keys go to the game" {
+  tab = open_game()
+  tab.click(each("Beaches", "How to play"))
+  expect tab.count(css("dialog")) == 1
+  open_link(tab, link_to(head_start()))
+  tab.click("Play")
+  type_letters(tab, "C")
+  expect tab.count(css("dialog")) == 0 and scene(tab) == "Head Start [] [C] CARP 5"
+}
+
+test "a link to a beach with its dune there twice is another beach, with its own result" {
+  set_time_limit(120s)
+  tab = open_game()
+  open_link(tab, link_to(head_start()))
+  tab.click("Play")
+  spell(tab, "CARPET WHISKER")
+  var doubled = head_start()
+  doubled.sketch.dunes = doubled.sketch.dunes.repeat(2)
+  open_link(tab, link_to(doubled))
+  tab.click("Play")
+  expect made_beaches(tab) == ["Head Start Par 2, 3 chicks", "Head Start Par 2, 0 chicks"]
+}
+
+test "a line break in a link's name is a space in the result that's copied" {
+  link = link_to(flutter_design("Head\nStart", 1))
+  tab = open_game()
+  open_link(tab, link)
+  tab.click("Play")
+  spell(tab, "CARPET WHISKER")
+  expect_head_start_result(tab, link)
 }
 
 test "if the browser won't save a link's beach, it says so, gives the link and plays on" {

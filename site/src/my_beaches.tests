@@ -70,6 +70,16 @@ test "removing a beach asks first, and leaves the game on it alone" {
   expect ending(tab) == "3 chicks hatched!" and made_beaches(tab) == ["Long Way Par 4, 0 chicks"]
 }
 
+test "if the browser won't save a removal, it says so, and the beach is back after a reload" {
+  tab = open_with_saved([head_start()])
+  tab.set_storage_full(true)
+  ask_to_remove(tab, "Head Start", "Remove")
+  expect made_beaches(tab).is_empty()
+  expect tab.has_text(css(".toast"), "This browser wouldn't save that, so the beach will be back.")
+  tab.reload()
+  expect made_beaches(tab) == ["Head Start Par 2, 0 chicks"]
+}
+
 test "a saved beach that has been damaged can be removed, but not played" {
   var damaged = flutter_design("Damaged", 0)
   damaged.sketch.dunes[0].radius = 2

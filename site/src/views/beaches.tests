@@ -1,7 +1,7 @@
 import test_tabs { BrowserTab, css }
 import ../helpers {
-  beach_name, choose_beach, ending, guess, open_game, spell, steps, turns, type_letters, typed,
-  wait_for_ending,
+  beach_name, choose_beach, ending, guess, open_game, open_maker, place_of, spell, steps, turns,
+  type_letters, typed, wait_for_ending,
 }
 import ../rules/game { Game }
 import ../rules/solver
@@ -122,6 +122,32 @@ test "today's tide goes by the player's own date, and doesn't count among the tw
   tab.click("Choose a beach")
   expect chicks_on(tab, "Tide of 2027-02-28") == "3 chicks"
     and tab.is_visible("0 of 36 chicks hatched")
+}
+
+// Everyone gets the same tide, so no change to the code may alter it.
+test "the tide of 2027-03-01 has the words and the layout that it always had" {
+  set_time_limit(120s)
+  tab = open_game()
+  choose_beach(tab, "Tide of 2027-03-01")
+  expect tab.texts(css(".word .letters")).join(" ")
+    == "MUSIC MUSKET MUSTARD PLANKTON PLASTIC PLATEAU SALAMI SALT SANDAL"
+  open_maker(tab)
+  pieces = [
+    ("The fox", 10, 8), ("The nest", 8, 11), ("Dune 1", 3, 1), ("Dune 2", 7, 1),
+    ("Stone PLATE", 1, 1), ("Stone PLASTER", 5, 3), ("Stone MUSK", 10, 2), ("Stone PLANK", 2, 6),
+    ("Stone SAND", 8, 14), ("Stone SALMON", 2, 10), ("Stone SALAD", 11, 15),
+    ("Stone MUSTANG", 5, 14), ("Stone MUSSEL", 11, 11),
+  ]
+  expect tab.count(css(".handle")) == pieces.size
+  for (piece, row, cell) in pieces { expect place_of(tab, piece) == "Row {row}, cell {cell}" }
+  for (dune, reach) in [("Dune 1", "3 steps"), ("Dune 2", "2 steps")] {
+    tab.focus(dune)
+    expect tab.texts(css(".reach output")) == [reach]
+  }
+
+  tab.click("Back to the game")
+  spell(tab, "MUSTARD PLANKTON PLATEAU PLATEAU")
+  expect ending(tab) == "3 chicks hatched!"
 }
 
 test "Twin Dunes warns of its nearer dune, and is won in the other" {

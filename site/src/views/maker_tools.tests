@@ -115,6 +115,15 @@ test "a word too many, or no name, can't be saved" {
   expect verdict(tab) == "A beach needs a name of 1 to 24 characters." and tab.is_disabled("Save")
 }
 
+test "a flag counts as two of a name's 24 characters" {
+  tab = open_game()
+  open_maker(tab)
+  tab.type("Name", "🇳🇿".repeat(12))
+  expect verdict(tab) == "Par 3"
+  tab.type("Name", "🇳🇿".repeat(12) + "x")
+  expect verdict(tab) == "A beach needs a name of 1 to 24 characters."
+}
+
 test "the maker survives random clicks and keys" {
   set_time_limit(180s)
   tab = open_game()

@@ -1,8 +1,8 @@
 import test_tabs { BrowserTab, TestColor, css, wait }
 import ../helpers {
-  choose_made, ending, head_start, link_to, made_beaches, maker_layout, open_game, open_link,
-  open_maker, open_phone, open_with_saved, place_of, press_keys, scene, shows, spell, steps, tab_to,
-  take_hint, tap_keys, turns, type_letters, verdict, wait_for_hint, wait_for_par,
+  choose_beach, choose_made, ending, head_start, link_to, made_beaches, maker_layout, open_game,
+  open_link, open_maker, open_phone, open_with_saved, place_of, press_keys, scene, shows, spell,
+  steps, tab_to, take_hint, tap_keys, turns, type_letters, verdict, wait_for_hint, wait_for_par,
   wait_out_double_tap, words_and_par,
 }
 import ../rules/helpers as rules { flutter_design, slowest_design }
@@ -261,6 +261,31 @@ test "the game waits through a trial, with its letters and its hint" {
   expect scene(tab) == "First Flutter [CARPET] [PU] PUFF 7" and tab.texts(css(".hint")) == hint
   spell(tab, "FFIN WHISKER")
   expect ending(tab) == "2 chicks hatched!"
+}
+
+test "a hint to start over waits through a trial that's lost by a stumble" {
+  set_time_limit(120s)
+  advice = "No 6 words from your list can lead him off from here. Try starting over."
+  tab = open_game()
+  choose_beach(tab, "The Old Fox")
+  spell(tab, "CARAT CARAT")
+  take_hint(tab)
+  expect tab.texts(css(".hint")) == [advice]
+  open_maker(tab)
+  try_it(tab)
+  expect tab.texts(css(".tip"))
+    == ["This beach was made by hand. Keep fooling him until a word leaves him in the dunes."]
+  type_letters(tab, "ZZ")
+  expect tab.texts(css(".steps")) == ["1 step from the nest"]
+  tab.press("enter")
+  expect ending(tab) == "He found the nest"
+  expect tab.texts(css(".ending p"))
+    == ["You stumbled over that word, and his free move took him all the way."]
+  expect tab.texts(css(".ending button")) == ["Try again", "Back to the maker"]
+  back_to_maker(tab)
+  tab.click("Back to the game")
+  expect scene(tab) == "The Old Fox [CARAT, CARAT] [] Your eggs 5"
+  expect tab.texts(css(".hint")) == [advice]
 }
 
 test "a trial's hint costs the game nothing, even one that's still being thought of" {
