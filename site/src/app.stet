@@ -64,13 +64,13 @@ claim never uses results.record except [press, Keyboard]
 type OpenDialog = beaches | help
 
 var open_dialog: OpenDialog? = none
-var is_making = false
 
 view Page() {
   // The maker takes the game's place, so none of the game's keys or buttons can be reached from it.
-  if @is_making { <Maker original={session.level} on.close={show_game()}/> }
-  if not @is_making or session.is_trial { <Playing/> }
-  if link.code is some(code) { <Offer code={code} key={code} on.play={show_game()}/> }
+  if current.screen is :maker(draft) { <Maker opening={draft}/> } else { <Playing/> }
+  if link.code is some(code) {
+    <Offer code={code} key={code} on.play={@open_dialog = none}/>
+  }
   if my_beaches.unsaved is some(level) {
     <NotSaved level={level} on.close={my_beaches.dismiss_unsaved()}/>
   }
@@ -79,15 +79,9 @@ view Page() {
   <DoubleTapGuard/>
 }
 
-fn show_maker() {
-  @is_making = true
+fn open_maker() {
   @open_dialog = none
-}
-
-fn show_game() {
-  @is_making = false
-  @open_dialog = none
-  Window.focus("game")
+  current.open_maker()
 }
 
 view Playing() {
@@ -109,7 +103,7 @@ view Playing() {
     <Side/>
     <Keyboard/>
     if @open_dialog == :beaches {
-      <Beaches on.close={@open_dialog = none} on.make={show_maker()}/>
+      <Beaches on.close={@open_dialog = none} on.make={open_maker()}/>
     }
     if @open_dialog == :help { <Help on.close={@open_dialog = none}/> }
   </main>

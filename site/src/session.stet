@@ -3,6 +3,7 @@ import ./current
 import ./my_beaches
 import ./results
 import ./rules/design { Design }
+import ./rules/draft { Draft }
 import ./rules/game { Letter }
 import ./rules/hints { Answer }
 import ./rules/levels { Level }
@@ -11,17 +12,11 @@ import ./sound
 
 pub live level = current.level
 pub live game = current.game
+pub live hint = current.hint
 pub live is_trial = current.is_trial
 
 // This counts the games that have come onto the screen, so that the picture can tell a new one.
 pub var attempt = 0
-
-// A hint lasts until the end of the word that it's for, or until a letter strays from it.
-var answer: Answer? = none
-pub live hint = if @answer is some(answer) { answer.hint_for(@game) } else { none }
-
-// The hint of the game that waits through a trial.
-var waiting_answer: Answer? = none
 
 pub live feats = score.feats(@game, @level.par, current.was_helped)
 pub live chicks = if @is_trial { 0 } else { @feats.chicks() }
@@ -57,7 +52,6 @@ pub fn type_letter(letter: Letter) {
 pub fn finish_word() {
   if @game.outcome != :playing or @game.typed.is_empty() { return }
   refuse_to_erase.stop()
-  @answer = none
   current.finish_word()
   sound.after_word(@game)
 
@@ -82,8 +76,7 @@ pub action ask_for_hint() {
   // The search can take a moment, so the button first gets a frame in which to say so.
   await sleep(50ms)
   if @game.outcome != :playing { return }
-  @answer = Answer(@game)
-  current.note_hint()
+  current.note_hint(Answer(@game))
 
   // The advice may be to press Enter, which would otherwise ask again.
   return_to_word()
@@ -115,11 +108,27 @@ pub fn move_on(level: Level) {
   if current.move_on(level) { start_attempt() }
 }
 
-pub fn begin_trial(level: Level) {
-  @waiting_answer = @answer
-  current.begin_trial(level)
-  refuse_to_erase.stop()
-  start_attempt()
+pub fn close_maker() {
+  current.close_maker()
+  Window.focus("game")
+}
+
+// What a link's Play does, on whichever screen it finds the player.
+pub fn play_sent_beach(level: Level) {
+  // The player's own game has to be back first, or the rest would be done to the trial.
+  end_trial()
+  close_maker()
+
+  // Saving renames a game that's already on this beach, and choosing then keeps it under that name.
+  // If the browser won't save, my_beaches.unsaved has the page say so.
+  _ = save_beach(level)
+  choose(level)
+}
+
+pub fn begin_trial(level: Level, draft: Draft) {
+  current.begin_trial(level, draft)
+  change_over()
+  Window.focus("game")
 
   // On a phone, the maker has been scrolled down to its last row.
   Window.scroll_to("game")
@@ -128,9 +137,13 @@ pub fn begin_trial(level: Level) {
 pub fn end_trial() {
   if not @is_trial { return }
   current.end_trial()
+  change_over()
+}
+
+// Nothing that's under way carries over from the game to a trial, or back.
+fn change_over() {
   refuse_to_erase.stop()
   leave_attempt()
-  @answer = @waiting_answer.take()
 }
 
 fn start_attempt() {
@@ -142,5 +155,4 @@ fn leave_attempt() {
   @attempt += 1
   ask_for_hint.stop()
   @rehearsed_word = none
-  @answer = none
 }

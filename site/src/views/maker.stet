@@ -1,9 +1,8 @@
 // The screen on which a player makes a beach, from a copy of another.
 import icons { Icon }
 import ../judging { judging }
-import ../rules/design { Design }
+import ../rules/draft { Draft }
 import ../rules/levels { Level }
-import ../rules/pieces { Piece }
 import ../rules/ruling { Ruling }
 import ../session
 import ./board { Board }
@@ -11,30 +10,28 @@ import ./copy_link { CopyLink }
 import ./maker_tools { PieceTools, Supplies }
 import ./trial { TryIt }
 
-pub view Maker(original: Level, on.close) {
-  var design = Design.of(original)
-  var chosen: Piece? = none
-  var saved: Level? = none
-  live judged = judging(@design)
-
-  // A trial has the screen, and all of the above waits for it to end.
-  if session.is_trial { return }
+pub view Maker(opening: Draft) {
+  var draft = opening
+  live judged = judging(@draft.design)
 
   <main class="maker light">
     <header>
       <h1 tabindex="-1" autofocus>"Make a beach"</h1>
-      <button on.click={on.close()}><Icon name={icons.arrow_left}/>"Back to the game"</button>
+      <button on.click={session.close_maker()}>
+        <Icon name={icons.arrow_left}/>
+        "Back to the game"
+      </button>
     </header>
-    <Board sketch={edit @design.sketch} chosen={edit @chosen}/>
+    <Board sketch={edit @draft.design.sketch} chosen={edit @draft.chosen}/>
     <div class="side">
       <Verdict verdict={@judged.verdict}/>
-      <PieceTools sketch={edit @design.sketch} chosen={edit @chosen}/>
-      <Supplies sketch={edit @design.sketch} chosen={edit @chosen}/>
-      <label>"Name" <input autocomplete="off" value={edit @design.name}/></label>
+      <PieceTools sketch={edit @draft.design.sketch} chosen={edit @draft.chosen}/>
+      <Supplies sketch={edit @draft.design.sketch} chosen={edit @draft.chosen}/>
+      <label>"Name" <input autocomplete="off" value={edit @draft.design.name}/></label>
       <div class="saving">
-        <Saving verdict={@judged.verdict} saved={edit @saved}/>
-        <TryIt verdict={@judged.verdict}/>
-        if @judged.verdict is :playable(level) and @saved == level {
+        <Saving verdict={@judged.verdict} saved={edit @draft.saved}/>
+        <TryIt verdict={@judged.verdict} draft={@draft}/>
+        if @judged.verdict is :playable(level) and @draft.saved == level {
           <CopyLink level={level}/>
           <p role="alert">"Saved in My beaches."</p>
         }

@@ -41,9 +41,7 @@ view Play(level: Level, on.play) {
     aria-description="{level.name}, par {level.par}"
     autofocus
     on.click={
-      session.end_trial()
-      _ = session.save_beach(level)
-      session.choose(level)
+      session.play_sent_beach(level)
       on.play()
       link.dismiss()
     }

@@ -1,12 +1,13 @@
 // The ways into and out of a trial, in which the game's screen plays the maker's beach.
 import icons { Icon }
+import ../rules/draft { Draft }
 import ../rules/ruling { Ruling }
 import ../session
 
-pub view TryIt(verdict: Ruling) {
+pub view TryIt(verdict: Ruling, draft: Draft) {
   <button
     disabled={verdict is not :playable(_)}
-    on.click={if verdict is :playable(level) { session.begin_trial(level) }}
+    on.click={if verdict is :playable(level) { session.begin_trial(level, draft) }}
   >
     "Try it"
   </button>
