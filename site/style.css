@@ -59,10 +59,16 @@
 .actions button { flex: 1 }
 
 /* A small dialog about one beach. */
-.notice { display: grid; gap: 10px; width: min(380px, 100vw - 24px); background: var(--paper) }
-.notice > * { margin: 0; font-size: 1rem; overflow-wrap: anywhere }
-.notice h2 { font: 700 1.6rem / 1.2 var(--font-heading) }
-.notice > button { min-height: 40px }
+.beach-dialog {
+  display: grid;
+  gap: 10px;
+  width: min(380px, 100vw - 24px);
+  background: var(--paper);
+}
+
+.beach-dialog > * { margin: 0; font-size: 1rem; overflow-wrap: anywhere }
+.beach-dialog h2 { font: 700 1.6rem / 1.2 var(--font-heading) }
+.beach-dialog > button { min-height: 40px }
 
 /* Notices keep to the room that views/notices.stet finds, and scroll if there are too many for it.
    The toasts have a height of their own in their style attribute. */

@@ -1,7 +1,7 @@
 import test_tabs { BrowserTab, css, role, wait }
 import ./helpers {
   double_tap_at, ending, head_start, link_to, maker_layout, middle_of, open_game, open_link,
-  open_maker, open_phone, place_of, spell, tap_at, verdict, wait_for_par,
+  open_maker, open_phone, place_of, ruling, spell, tap_at, wait_for_par,
 }
 import ./picture/layout { Point }
 
@@ -23,10 +23,10 @@ test "a double tap on the ending's Back to the maker moves nothing, and a later 
   expect ending(tab) == "It works"
   arrow = Point { x: 764.0, y: 311.0 }
   double_tap_at(tab, arrow)
-  expect place_of(tab, "The fox") == "Row 7, cell 7" and verdict(tab) == "Par 2"
+  expect place_of(tab, "The fox") == "Row 7, cell 7" and ruling(tab) == "Par 2"
   wait(800ms)
   tap_at(tab, arrow)
-  expect place_of(tab, "The fox") == "Row 5, cell 15" and verdict(tab) == "The fox is in the dunes."
+  expect place_of(tab, "The fox") == "Row 5, cell 15" and ruling(tab) == "The fox is in the dunes."
 }
 
 test "a double tap on a word only lists it, and one on an arrow counts twice" {
@@ -37,7 +37,7 @@ test "a double tap on a word only lists it, and one on an arrow counts twice" {
   wait(1s)
   double_tap_at(tab, middle_of(tab, role(:option, "BUNCH")))
   expect tab.is_visible("Remove: BUNCH") and tab.is_visible("4 of 11 words")
-  expect place_of(tab, "The fox") == "Row 7, cell 6" and verdict(tab) == "Par 3"
+  expect place_of(tab, "The fox") == "Row 7, cell 6" and ruling(tab) == "Par 3"
   wait(800ms)
   double_tap_at(tab, middle_of(tab, "Move right"))
   expect place_of(tab, "The fox") == "Row 7, cell 8"
@@ -49,7 +49,7 @@ test "a double click on a link's Not now moves nothing" {
   open_link(tab, link_to(head_start()))
   wait(1s)
   tab.double_click("Not now")
-  expect place_of(tab, "The fox") == "Row 7, cell 6" and verdict(tab) == "Par 3"
+  expect place_of(tab, "The fox") == "Row 7, cell 6" and ruling(tab) == "Par 3"
 }
 
 type Cover = beaches | trial | offer | not_saved | toast | word_list | stone_list | unwanted_list
@@ -131,7 +131,7 @@ test "a double tap on a control that scrolls the maker does no more than one tap
   for taps in 1..=2 {
     tab = open_phone(width, height)
     open_maker(tab)
-    tab.scroll_by(css(".verdict"), 0.0, 2000.0)
+    tab.scroll_by(css(".ruling"), 0.0, 2000.0)
     wait(1s)
     spot = middle_of(tab, "Add a dune")
     if taps == 1 { tap_at(tab, spot) } else { double_tap_at(tab, spot) }

@@ -176,9 +176,9 @@ pub fn open_maker(tab: BrowserTab) {
 }
 
 // What the maker says of its beach, once it has had time to work that out.
-pub fn verdict(tab: BrowserTab) -> Text {
+pub fn ruling(tab: BrowserTab) -> Text {
   wait_for_par()
-  tab.texts(css(".verdict")).join("")
+  tab.texts(css(".ruling")).join("")
 }
 
 // A piece's row and cell, as the maker gives them.

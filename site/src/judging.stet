@@ -7,12 +7,12 @@ import ./rules/ruling { Survey, judge }
 var surveys: List<Survey> = []
 
 pub helper judging(design: Design) {
-  pub live verdict = judge(design, @surveys)
+  pub live ruling = judge(design, @surveys)
 
   task survey {
-    restart on @verdict
+    restart on @ruling
 
-    :needs_survey(beach) = copy @verdict else return
+    :needs_survey(beach) = copy @ruling else return
 
     // With no network, a worker's script may not load.
     found = await worker.run(() => Survey(beach)) else Survey(beach)

@@ -2,7 +2,7 @@ import test_tabs { BrowserTab, css, open_tab }
 import ./helpers {
   beach_name, choose_beach, choose_made, copy_link, ending, head_start, link_to, made_beaches,
   open_game, open_link, open_list, open_maker, open_with_saved, path_of, place_of, press_keys,
-  scene, spell, type_letters, verdict, wait_for_clipboard, wait_for_frames, wait_for_par,
+  ruling, scene, spell, type_letters, wait_for_clipboard, wait_for_frames, wait_for_par,
 }
 import ./rules/helpers as rules { flutter_design, slowest_design }
 import ./rules/levels { levels }
@@ -27,7 +27,9 @@ fn link_copied_from(design: Design) -> Text {
   link
 }
 
-fn offered(tab: BrowserTab) -> List<Text> { tab.texts(css(".notice h2, .notice h2 + p")) }
+fn offered(tab: BrowserTab) -> List<Text> {
+  tab.texts(css(".beach-dialog h2, .beach-dialog h2 + p"))
+}
 
 fn all_that_is_kept(tab: BrowserTab) -> List<Text?> {
   tab.stored_keys(:local).map(key => tab.stored(:local, key))
@@ -54,14 +56,15 @@ test "a link changes nothing until Play, and a reload doesn't ask again" {
   tab.click("Not now")
   expect scene(tab) == once_bitten_mo and offered(tab).is_empty()
   tab.reload()
-  expect scene(tab) == once_bitten_mo and tab.count(css(".notice")) == 0
+  expect scene(tab) == once_bitten_mo and tab.count(css(".beach-dialog")) == 0
   expect made_beaches(tab).is_empty() and all_that_is_kept(tab) == before
 
   open_link(tab, link)
   tab.click("Play")
   expect scene(tab) == "Head Start [] [] Your eggs 4"
   tab.reload()
-  expect tab.count(css(".notice")) == 0 and made_beaches(tab) == ["Head Start Par 2, 0 chicks"]
+  expect tab.count(css(".beach-dialog")) == 0
+    and made_beaches(tab) == ["Head Start Par 2, 0 chicks"]
   spell(tab, "CARPET WHISKER")
   expect_head_start_result(tab, link)
 }
@@ -153,7 +156,7 @@ test "a link leaves the maker's draft alone until Play, which drops it" {
   open_link(tab, link_to(head_start()))
   tab.click("Not now")
   expect tab.value("Name") == "Draft" and place_of(tab, "The fox") == "Row 7, cell 4"
-  expect verdict(tab) == "Par 4"
+  expect ruling(tab) == "Par 4"
 
   open_link(tab, link_to(head_start()))
   tab.click("Play")

@@ -3,20 +3,20 @@ import ./game { Game }
 
 pub type Chicks = Int where 0 <= it <= 3
 
-pub data Feats { is_saved: Bool, is_flawless: Bool, is_within_par: Bool }
+pub data Feats { is_won: Bool, is_flawless: Bool, is_within_par: Bool }
 
 pub fn feats(game: Game, par: Int, was_helped: Bool) -> Feats {
-  is_saved = game.outcome == :won
-  is_flawless = is_saved and game.stumbles() == 0
+  is_won = game.outcome == :won
+  is_flawless = is_won and game.stumbles() == 0
   Feats {
-    is_saved,
+    is_won,
     is_flawless,
     is_within_par: is_flawless and game.turns.size <= par and not was_helped,
   }
 }
 
 pub fn Feats.chicks(self) -> Chicks {
-  [@is_saved, @is_flawless, @is_within_par].count(is_done => is_done)
+  [@is_won, @is_flawless, @is_within_par].count(is_done => is_done)
 }
 
 pub proof fn chicks_are_earned(game: Game, par: Int, was_helped: Bool) {
@@ -46,7 +46,7 @@ pub proof fn each_feat_hatches_one(game: Game, par: Int, was_helped: Bool) {
   claim (earned.chicks() == 2) == (is_won and is_clean and not is_quick)
 
   // The ending ticks off each of these by name.
-  claim earned.is_saved == is_won
+  claim earned.is_won == is_won
   claim earned.is_flawless == (is_won and is_clean)
   claim earned.is_within_par == (is_won and is_clean and is_quick)
 }

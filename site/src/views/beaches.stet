@@ -54,13 +54,13 @@ view MadeBeach(design: Design, on.choose) {
   live judged = judging(design)
 
   <li>
-    match @judged.verdict {
+    match @judged.ruling {
       :playable(level) => <Choice level={level} title={level.name} on.choose={on.choose()}/>
       :flawed(flaw) => <NoChoice title={design.name} reason={flaw.message()}/>
       :needs_survey(_) => <NoChoice title={design.name} reason="Working out par…"/>
     }
     <div class="tools">
-      if @judged.verdict is :playable(level) { <CopyLink level={level} class="ghost small"/> }
+      if @judged.ruling is :playable(level) { <CopyLink level={level} class="ghost small"/> }
       <button
         class="ghost small"
         aria-label="Remove {design.name}"

@@ -114,7 +114,7 @@ pub view Board(edit sketch: Sketch, edit chosen: Piece?) {
 }
 
 view Handle(piece: Piece, place: Cell, ...button) {
-  Area { center, width, height } = area_of(piece, place)
+  Footprint { center, width, height } = footprint_of(piece, place)
 
   <button
     class="plain handle"
@@ -132,18 +132,18 @@ view Handle(piece: Piece, place: Cell, ...button) {
   </button>
 }
 
-data Area { center: Point, width: F64, height: F64 }
+data Footprint { center: Point, width: F64, height: F64 }
 
 // A dune's pin is above its center and a stone hangs below its cell, so they can share one.
-fn area_of(piece: Piece, place: Cell) -> Area {
+fn footprint_of(piece: Piece, place: Cell) -> Footprint {
   center = center_of(place)
   match piece {
-    :nest => Area { center, width: 84.0, height: 56.0 }
-    :fox => Area { center: center.moved(0.0, -26.0), width: 96.0, height: 76.0 }
-    :dune(_) => Area { center: center.moved(0.0, -30.0), width: 40.0, height: 40.0 }
+    :nest => Footprint { center, width: 84.0, height: 56.0 }
+    :fox => Footprint { center: center.moved(0.0, -26.0), width: 96.0, height: 76.0 }
+    :dune(_) => Footprint { center: center.moved(0.0, -30.0), width: 40.0, height: 40.0 }
     :stone(word) => {
       stone = Stone { word, cell: place }
-      Area {
+      Footprint {
         center: stones.face_of(stone, handle_text_size).moved(0.0, -6.0),
         width: 2.0 * stones.half_width(stone, handle_text_size),
         height: 62.0,

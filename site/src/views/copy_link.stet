@@ -41,7 +41,7 @@ view LinkField(level: Level) {
 }
 
 pub view NotSaved(level: Level, on.close) {
-  <dialog.AlertDialog class="notice" aria-label="Not saved" on.close={on.close()}>
+  <dialog.AlertDialog class="beach-dialog" aria-label="Not saved" on.close={on.close()}>
     <h2>"Not saved"</h2>
     <p>
       "This browser wouldn't save {level.name}, so it's only here until you leave the page. "

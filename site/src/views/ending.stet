@@ -9,14 +9,14 @@ pub view Ending(on.browse) {
   feats = session.feats
 
   <section class="ending">
-    if feats.is_saved and session.is_trial {
+    if feats.is_won and session.is_trial {
       <h2>"It works"</h2>
       <p>{words_and_par()}</p>
       <TryAgain/>
-    } else if feats.is_saved {
+    } else if feats.is_won {
       <h2>"{feats.chicks().with_noun("chick", "chicks")} hatched!"</h2>
       <ul>
-        <Feat is_done={feats.is_saved}>"Lead the fox into the dunes"</Feat>
+        <Feat is_done={feats.is_won}>"Lead the fox into the dunes"</Feat>
         <Feat is_done={feats.is_flawless}>"Give him no free moves"</Feat>
         <Feat is_done={feats.is_within_par}>
           "Do it in {session.level.par.with_noun("word", "words")}, with no free move or hint"

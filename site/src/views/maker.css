@@ -13,7 +13,7 @@ h1 { margin: 0; font-size: 1.7rem; white-space: nowrap; outline: none }
 p, label { margin: 0 }
 
 /* It keeps its height whatever it says, so that nothing moves from under a finger. */
-.verdict {
+.ruling {
   position: sticky;
   top: 0;
   z-index: 3;
@@ -29,7 +29,7 @@ p, label { margin: 0 }
   line-height: 1.25;
 }
 
-.verdict strong { font: 700 1.45rem var(--font-heading) }
+.ruling strong { font: 700 1.45rem var(--font-heading) }
 .flawed { border-color: var(--danger); color: var(--danger) }
 
 .saving { display: flex; flex-wrap: wrap; gap: 6px 8px }

@@ -24,14 +24,14 @@ pub view Maker(opening: Draft) {
     </header>
     <Board sketch={edit @draft.design.sketch} chosen={edit @draft.chosen}/>
     <div class="side">
-      <Verdict verdict={@judged.verdict}/>
+      <RulingLine ruling={@judged.ruling}/>
       <PieceTools sketch={edit @draft.design.sketch} chosen={edit @draft.chosen}/>
       <Supplies sketch={edit @draft.design.sketch} chosen={edit @draft.chosen}/>
       <label>"Name" <input autocomplete="off" value={edit @draft.design.name}/></label>
       <div class="saving">
-        <Saving verdict={@judged.verdict} saved={edit @draft.saved}/>
-        <TryIt verdict={@judged.verdict} draft={@draft}/>
-        if @judged.verdict is :playable(level) and @draft.saved == level {
+        <Saving ruling={@judged.ruling} saved={edit @draft.saved}/>
+        <TryIt ruling={@judged.ruling} draft={@draft}/>
+        if @judged.ruling is :playable(level) and @draft.saved == level {
           <CopyLink level={level}/>
           <p role="alert">"Saved in My beaches."</p>
         }
@@ -40,9 +40,9 @@ pub view Maker(opening: Draft) {
   </main>
 }
 
-view Verdict(verdict: Ruling) {
-  <p class="verdict" role="status" class.flawed={verdict is :flawed(_)}>
-    match verdict {
+view RulingLine(ruling: Ruling) {
+  <p class="ruling" role="status" class.flawed={ruling is :flawed(_)}>
+    match ruling {
       :playable(level) => <strong>"Par {level.par}"</strong>
       :flawed(flaw) => "{flaw.message()}"
       :needs_survey(_) => "Working out par…"
@@ -50,11 +50,11 @@ view Verdict(verdict: Ruling) {
   </p>
 }
 
-view Saving(verdict: Ruling, edit saved: Level?) {
+view Saving(ruling: Ruling, edit saved: Level?) {
   fn save() {
-    :playable(level) = verdict else return
+    :playable(level) = ruling else return
     @saved = if session.save_beach(level) { level } else { none }
   }
 
-  <button class="primary" disabled={verdict is not :playable(_)} on.click={save()}>"Save"</button>
+  <button class="primary" disabled={ruling is not :playable(_)} on.click={save()}>"Save"</button>
 }

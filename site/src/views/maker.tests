@@ -1,7 +1,7 @@
 import test_tabs { BrowserTab, css }
 import ../helpers {
   choose_beach, copy_link, head_start, link_to, made_beaches, open_game, open_maker, open_phone,
-  path_of, place_of, press_keys, scene, tab_to, tap_keys, type_letters, verdict, wait_for_par,
+  path_of, place_of, press_keys, ruling, scene, tab_to, tap_keys, type_letters, wait_for_par,
   wait_out_double_tap,
 }
 import ../rules/levels { levels }
@@ -17,13 +17,13 @@ test "a beach can be made with the mouse, while the game waits" {
   tab = open_game()
   type_letters(tab, "CAR")
   open_maker(tab)
-  expect place_of(tab, "The fox") == "Row 7, cell 6" and verdict(tab) == "Par 3"
+  expect place_of(tab, "The fox") == "Row 7, cell 6" and ruling(tab) == "Par 3"
   tab.hover("The fox")
   tab.pointer_down()
   scale = tab.bounding_box(css(".board")).width / 1000.0
   tab.point_at(css(".board"), 440.0 * scale, 354.0 * scale)
   tab.pointer_up()
-  expect verdict(tab) == "Par 2"
+  expect ruling(tab) == "Par 2"
   tab.type("Name", " Head Start ")
   tab.click("Save")
   expect tab.is_visible("Saved in My beaches.")
@@ -45,7 +45,7 @@ test "a beach can be made by keys alone, while the game waits" {
 
   tab_to(tab, "The fox")
   tab.press("right")
-  expect verdict(tab) == "Par 2"
+  expect ruling(tab) == "Par 2"
   tab_to(tab, "Name")
   press_keys(tab, "shift+h e a d space shift+s t a r t tab enter")
   tab_to(tab, "Back to the game", key: "shift+tab")
@@ -73,7 +73,7 @@ test "a beach can be made by touch, with a drag or with two taps, while the game
   }
 
   tab.finger_up()
-  expect verdict(tab) == "Par 2" and not tab.overflows_horizontally(css("html"))
+  expect ruling(tab) == "Par 2" and not tab.overflows_horizontally(css("html"))
   tab.type("Name", "Head Start")
   tab.tap("Save")
   tab.tap("Back to the game")
@@ -84,7 +84,7 @@ test "nothing that's typed while making counts in the game, wherever the focus i
   tab = open_game()
   type_letters(tab, "CAR")
   open_maker(tab)
-  for target in [css("h1"), css(".verdict"), css(".board"), "The nest", "Name"] {
+  for target in [css("h1"), css(".ruling"), css(".board"), "The nest", "Name"] {
     tab.click(target)
     press_keys(tab, "p enter space escape z")
   }
@@ -96,14 +96,14 @@ test "nothing that's typed while making counts in the game, wherever the focus i
 test "an earlier layout's par is never shown, and can't be saved" {
   tab = open_game()
   open_maker(tab)
-  expect verdict(tab) == "Par 3"
+  expect ruling(tab) == "Par 3"
   tab.focus("The fox")
   for _ in 0..3 {
     tab.press("right")
-    expect tab.texts(css(".verdict")) == ["Working out par…"] and tab.is_disabled("Save")
+    expect tab.texts(css(".ruling")) == ["Working out par…"] and tab.is_disabled("Save")
   }
 
-  expect verdict(tab) == "Par 1" and tab.is_enabled("Save")
+  expect ruling(tab) == "Par 1" and tab.is_enabled("Save")
 }
 
 test "each change to First Flutter gives its par, or says what's wrong" {
@@ -123,7 +123,7 @@ test "each change to First Flutter gives its par, or says what's wrong" {
     open_maker(tab)
     tab.focus(piece)
     press_keys(tab, keys)
-    expect verdict(tab) == expected and tab.is_enabled("Save") == expected.starts_with("Par")
+    expect ruling(tab) == expected and tab.is_enabled("Save") == expected.starts_with("Par")
     tab.click("Back to the game")
   }
 }
@@ -134,7 +134,7 @@ test "each of the twelve beaches, and today's tide, opens with its own name and 
   for (name, par) in levels.map(level => (level.name, level.par)) + [("Tide of 2027-03-01", 4)] {
     choose_beach(tab, name)
     open_maker(tab)
-    expect verdict(tab) == "Par {par}" and tab.value("Name") == name and tab.is_enabled("Save")
+    expect ruling(tab) == "Par {par}" and tab.value("Name") == name and tab.is_enabled("Save")
     tab.click("Back to the game")
   }
 }

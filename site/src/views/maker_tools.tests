@@ -1,7 +1,7 @@
 import test_tabs { BrowserTab, css, role, wait }
 import ../helpers {
   choose_beach, choose_made, ending, head_start, made_beaches, open_game, open_list, open_maker,
-  open_phone, open_with_saved, place_of, press_keys, spell, type_letters, typed, verdict,
+  open_phone, open_with_saved, place_of, press_keys, ruling, spell, type_letters, typed,
   wait_out_double_tap,
 }
 
@@ -9,7 +9,7 @@ with test_tabs
 
 fn save_as(tab: BrowserTab, name: Str, par: Str) {
   tab.type("Name", name)
-  expect verdict(tab) == par
+  expect ruling(tab) == par
   tab.click("Save")
   tab.click("Back to the game")
 }
@@ -80,9 +80,9 @@ test "a finger can add, move, resize and remove" {
   tab.tap(role(:option, "SEAL"))
   wait_out_double_tap()
   tab.tap("Move down")
-  expect verdict(tab) == "Par 1" and tab.name_of(css("#chosen")) == "Stone SEAL"
+  expect ruling(tab) == "Par 1" and tab.name_of(css("#chosen")) == "Stone SEAL"
   tab.tap("Move left")
-  expect verdict(tab) == "SEAL has to be at least three steps from the fox."
+  expect ruling(tab) == "SEAL has to be at least three steps from the fox."
 
   // PUFF slides to where CARP was, and the second tap of a double tap doesn't remove a chip.
   for word in ["SEAL", "CARP", "PUFF", "WHISK"] {
@@ -90,7 +90,7 @@ test "a finger can add, move, resize and remove" {
     wait(1s)
   }
 
-  expect verdict(tab) == "A beach needs 1 to 9 stones." and tab.count(css(".handle")) == 4
+  expect ruling(tab) == "A beach needs 1 to 9 stones." and tab.count(css(".handle")) == 4
 }
 
 test "a stone and a dune on one cell can each be touched" {
@@ -109,19 +109,19 @@ test "a word too many, or no name, can't be saved" {
   open_maker(tab)
   tab.type("Add a word", "cork")
   press_keys(tab, "enter escape")
-  expect verdict(tab) == "A beach needs 1 to 11 listed words." and tab.is_disabled("Save")
+  expect ruling(tab) == "A beach needs 1 to 11 listed words." and tab.is_disabled("Save")
   tab.click("Remove: CORK")
   tab.type("Name", "  ")
-  expect verdict(tab) == "A beach needs a name of 1 to 24 characters." and tab.is_disabled("Save")
+  expect ruling(tab) == "A beach needs a name of 1 to 24 characters." and tab.is_disabled("Save")
 }
 
 test "a flag counts as two of a name's 24 characters" {
   tab = open_game()
   open_maker(tab)
   tab.type("Name", "🇳🇿".repeat(12))
-  expect verdict(tab) == "Par 3"
+  expect ruling(tab) == "Par 3"
   tab.type("Name", "🇳🇿".repeat(12) + "x")
-  expect verdict(tab) == "A beach needs a name of 1 to 24 characters."
+  expect ruling(tab) == "A beach needs a name of 1 to 24 characters."
 }
 
 test "the maker survives random clicks and keys" {

@@ -17,14 +17,14 @@ pub view Offer(code: Str, on.play) {
 view OfferedBeach(design: Design, on.play) {
   live judged = judging(design)
 
-  if @judged.verdict is :flawed(flaw) {
+  if @judged.ruling is :flawed(flaw) {
     <Refusal reason="That link's beach can't be played. {flaw.message()}"/>
     return
   }
 
-  <dialog.AlertDialog class="notice" aria-label="A beach for you" on.close={link.dismiss()}>
+  <dialog.AlertDialog class="beach-dialog" aria-label="A beach for you" on.close={link.dismiss()}>
     <p>"You've been sent a beach."</p>
-    if @judged.verdict is :playable(level) {
+    if @judged.ruling is :playable(level) {
       <h2>{level.name}</h2>
       <p>"Par {level.par}"</p>
       <Play level={level} on.play={on.play()}/>

@@ -4,10 +4,10 @@ import ../rules/draft { Draft }
 import ../rules/ruling { Ruling }
 import ../session
 
-pub view TryIt(verdict: Ruling, draft: Draft) {
+pub view TryIt(ruling: Ruling, draft: Draft) {
   <button
-    disabled={verdict is not :playable(_)}
-    on.click={if verdict is :playable(level) { session.begin_trial(level, draft) }}
+    disabled={ruling is not :playable(_)}
+    on.click={if ruling is :playable(level) { session.begin_trial(level, draft) }}
   >
     "Try it"
   </button>

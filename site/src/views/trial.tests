@@ -1,8 +1,8 @@
 import test_tabs { BrowserTab, TestColor, css, wait }
 import ../helpers {
   choose_beach, choose_made, ending, head_start, link_to, made_beaches, maker_layout, open_game,
-  open_link, open_maker, open_phone, open_with_saved, place_of, press_keys, scene, shows, spell,
-  steps, tab_to, take_hint, tap_keys, turns, type_letters, verdict, wait_for_hint, wait_for_par,
+  open_link, open_maker, open_phone, open_with_saved, place_of, press_keys, ruling, scene, shows,
+  spell, steps, tab_to, take_hint, tap_keys, turns, type_letters, wait_for_hint, wait_for_par,
   wait_out_double_tap, words_and_par,
 }
 import ../rules/helpers as rules { flutter_design, slowest_design }
@@ -47,7 +47,7 @@ fn expect_it_works(tab: BrowserTab, count: Str) {
 
 fn expect_head_start_in_maker(tab: BrowserTab) {
   expect place_of(tab, "The fox") == "Row 7, cell 7"
-  expect tab.value("Name") == "Head Start" and verdict(tab) == "Par 2"
+  expect tab.value("Name") == "Head Start" and ruling(tab) == "Par 2"
 }
 
 fn expect_nothing_made_or_hatched(tab: BrowserTab) {
@@ -82,7 +82,7 @@ test "a trial can be begun, won and left by keys alone, and leaves nothing behin
 
   tab_to(tab, "The fox")
   tab.press("right")
-  expect verdict(tab) == "Par 2"
+  expect ruling(tab) == "Par 2"
   tab_to(tab, "Name")
   press_keys(tab, "shift+h e a d space shift+s t a r t tab tab enter")
   expect_fresh_trial(tab)
@@ -198,15 +198,15 @@ test "a trial has hints, free moves and Start over, and no Backspace" {
 
 test "Try it is available just when Save is" {
   tab = open_maker_on_first_visit()
-  expect verdict(tab) == "Par 3" and tab.is_enabled("Try it")
+  expect ruling(tab) == "Par 3" and tab.is_enabled("Try it")
   tab.type("Name", " ")
-  expect verdict(tab) == "A beach needs a name of 1 to 24 characters." and tab.is_disabled("Try it")
+  expect ruling(tab) == "A beach needs a name of 1 to 24 characters." and tab.is_disabled("Try it")
   make_head_start(tab)
   expect tab.is_visible("Working out par…") and tab.is_disabled("Try it")
-  expect verdict(tab) == "Par 2" and tab.is_enabled("Try it")
+  expect ruling(tab) == "Par 2" and tab.is_enabled("Try it")
   tab.focus("The fox")
   press_keys(tab, "right right right right right")
-  expect verdict(tab) == "The fox is in the dunes." and tab.is_disabled("Try it")
+  expect ruling(tab) == "The fox is in the dunes." and tab.is_disabled("Try it")
 }
 
 test "a trial doesn't come back after a reload" {
@@ -225,7 +225,7 @@ test "the maker comes back just as it was left" {
   tab.click("Add a dune")
   press_keys(tab, "left left up")
   tab.type("Name", " Two  Dunes ")
-  (before, tools, par) = (maker_layout(tab), tab.texts(css(".piece, .picker")), verdict(tab))
+  (before, tools, par) = (maker_layout(tab), tab.texts(css(".piece, .picker")), ruling(tab))
   expect tab.count(css(".handle")) == 7
   tab.click("Save")
   try_it(tab)
@@ -234,7 +234,7 @@ test "the maker comes back just as it was left" {
   back_to_maker(tab)
   expect maker_layout(tab) == before and tab.texts(css(".piece, .picker")) == tools
   expect tab.value("Name") == " Two  Dunes "
-  expect tab.texts(css(".verdict")) == [par] and tab.is_visible("Copy link to Two Dunes")
+  expect tab.texts(css(".ruling")) == [par] and tab.is_visible("Copy link to Two Dunes")
 }
 
 test "the game waits through a trial, with its letters and its hint" {
