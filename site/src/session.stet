@@ -20,6 +20,7 @@ pub var attempt = 0
 
 pub live feats = score.feats(@game, @level.par, current.was_helped)
 pub live chicks = if @is_trial { 0 } else { @feats.chicks() }
+pub live words_and_par = "{@game.turns.size.with_noun("word", "words")}, par {@level.par}"
 
 pub var is_ending_shown = false
 

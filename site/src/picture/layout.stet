@@ -5,10 +5,19 @@ pub const width = 1000.0
 pub const height = 730.0
 pub const shoreline = 640.0
 
+// How far apart the grid's columns and rows are.
+pub const column_width = 30.0
+pub const row_height = 48.0
+
 pub data Point { x: F64, y: F64 }
 
 pub fn center_of(cell: Cell) -> Point {
-  Point { x: 80.0 + 30.0 * F64(cell.column), y: 92.0 + 48.0 * F64(cell.row) }
+  Point { x: 80.0 + column_width * F64(cell.column), y: 92.0 + row_height * F64(cell.row) }
+}
+
+// Which way to face to look from one cell to another: -1 for left, and otherwise 1.
+pub fn side(from: Cell, to: Cell) -> F64 {
+  if to.column < from.column { -1.0 } else { 1.0 }
 }
 
 pub fn nearest_cell(point: Point) -> Cell {

@@ -1,6 +1,6 @@
 // The game moves at once, and the picture catches up. This holds how far it has got.
 import ../rules/game { Game }
-import ./layout { Point, center_of }
+import ./layout { Point, center_of, side }
 import ./plover { Plover }
 
 pub data Motion {
@@ -34,11 +34,7 @@ fn resting_side(game: Game) -> F64 {
     if heading != 0.0 { return heading.sign() }
   }
 
-  side(game.fox.column, game.beach.nest.column)
-}
-
-fn side(from: Int, to: Int) -> F64 {
-  if to < from { -1.0 } else { 1.0 }
+  side(game.fox, game.beach.nest)
 }
 
 fn approach(value: F64, goal: F64, most: F64) -> F64 { value + (goal - value).clamp(-most, most) }
@@ -74,7 +70,7 @@ pub fn Motion.advance(edit self, game: Game, seconds: F64) {
     if heading != 0.0 { @facing = approach(@facing, heading.sign(), 16.0 * seconds) }
   } else if game.outcome == :won {
     @since_ending += seconds
-    @facing = approach(@facing, side(game.beach.nest.column, game.fox.column), 16.0 * seconds)
+    @facing = approach(@facing, side(game.beach.nest, game.fox), 16.0 * seconds)
   } else {
     @facing = approach(@facing, if @facing < 0.0 { -1.0 } else { 1.0 }, 16.0 * seconds)
   }

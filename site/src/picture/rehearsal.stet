@@ -3,7 +3,7 @@ import browser
 import math { tau }
 import ../rules/game { Game }
 import ./fox_figure
-import ./layout { Point, center_of }
+import ./layout { Point, center_of, side }
 import ./motion { place_after }
 import ./paint { Pen, at, cream, danger, line, lure, oval, set_font, shape }
 import ./stones
@@ -44,7 +44,7 @@ pub fn draw(pen: Pen, game: Game, word: Str, text_size: F64) {
   // These come last, so that no letter covers them.
   end = center_of(future.fox)
   color = if future.outcome == :lost { danger } else { lure }
-  facing = if future.beach.nest.column < future.fox.column { -1.0 } else { 1.0 }
+  facing = side(future.fox, future.beach.nest)
   draw_pin(pen, end, place_for_pin(end, taken), color, facing)
   draw_ring(pen, end, 18.0, color)
   oval(pen, if steps.last()?.reason == :lured { lure } else { danger }, end.x, end.y, 7.0, 7.0)

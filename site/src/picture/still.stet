@@ -5,7 +5,7 @@ import ../rules/pieces { Piece, place_of }
 import ../rules/sketch { Sketch }
 import ./fox_figure
 import ./ground
-import ./layout { center_of }
+import ./layout { center_of, column_width, row_height, side }
 import ./nest
 import ./paint { Pen, at, cream, line, lure, oval }
 import ./sea
@@ -20,7 +20,7 @@ pub fn draw(pen: Pen, sketch: Sketch, chosen: Piece?, text_size: F64) {
   for stone in sketch.stones { stones.draw(pen, stone, text_size, 0, 0.0) }
   at(pen, center_of(sketch.nest), () => nest.draw(pen, 0, 0.0))
 
-  facing = if sketch.nest.column < sketch.fox_start.column { -1.0 } else { 1.0 }
+  facing = side(sketch.fox_start, sketch.nest)
   at(pen, center_of(sketch.fox_start), () => fox_figure.draw(pen, 0.0, 0.0, facing, true))
 
   // A piece is wider than a cell, so a dot shows which one it's on.
@@ -31,7 +31,7 @@ pub fn draw(pen: Pen, sketch: Sketch, chosen: Piece?, text_size: F64) {
 
 // Dunes run into each other, so the chosen one is outlined through its farthest cells.
 fn draw_reach(pen: Pen, dune: Dune) {
-  (x, y) = (30.0 * F64(dune.radius), 48.0 * F64(dune.radius))
+  (x, y) = (column_width * F64(dune.radius), row_height * F64(dune.radius))
   outline = "M{-2.0 * x} 0 L{-x} {-y} H{x} L{2.0 * x} 0 L{x} {y} H{-x} Z"
   at(pen, center_of(dune.center), () => line(pen, lure, 2.5, outline))
 }

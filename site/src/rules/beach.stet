@@ -1,5 +1,5 @@
 // What lies on a beach. None of it changes during a game.
-import ./grid { Cell, distance }
+import ./grid { Cell, cell, distance }
 
 pub data Stone { word: Text, cell: Cell }
 
@@ -14,6 +14,10 @@ pub data Beach {
   // The words that the player may spell.
   words: List<Text>,
 } where nest != fox_start
+
+pub fn dune(column: Int, row: Int, radius: Int) -> Dune {
+  Dune { center: cell(column, row), radius }
+}
 
 pub fn Dune.covers(self, place: Cell) -> Bool { distance(@center, place) <= @radius }
 

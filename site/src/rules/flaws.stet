@@ -1,4 +1,5 @@
 // What can keep a made beach from being playable.
+import ./beach { Stone }
 import ./grid { Cell, distance }
 import ./sketch { Sketch }
 import ./solver { longest_plan }
@@ -27,7 +28,7 @@ pub type Flaw =
   | name_length
   | no_win
 
-// The rules for a beach's layout, as the owner gave them.
+// The rules for a beach's layout. This has its own numbers, so that it can check the code's.
 pub spec fn keeps_the_rules(sketch: Sketch) -> Bool {
   Sketch { nest, fox_start, dunes, stones, words } = sketch
   1 <= stones.size <= 9
@@ -90,10 +91,18 @@ fn has_repeat(words: [Text]) -> Bool {
   false
 }
 
-pub fn is_too_near(stone: Cell, nest_or_fox: Cell) -> Bool { distance(stone, nest_or_fox) < 3 }
+// A stone is much wider than its cell, and mustn't cover the fox, the nest or another stone. The
+// tides place their stones by this too, so a change to it changes every day's beach.
+pub fn fits_a_stone(place: Cell, nest: Cell, fox_start: Cell, stones: [Stone]) -> Bool {
+  not is_too_near(place, nest)
+    and not is_too_near(place, fox_start)
+    and not stones.any(stone => are_crowded(place, stone.cell))
+}
+
+fn is_too_near(stone: Cell, nest_or_fox: Cell) -> Bool { distance(stone, nest_or_fox) < 3 }
 
 // Columns count half cells, so three cells are six columns.
-pub fn are_crowded(stone: Cell, other: Cell) -> Bool {
+fn are_crowded(stone: Cell, other: Cell) -> Bool {
   (stone.row - other.row).abs() <= 1 and (stone.column - other.column).abs() <= 6
 }
 

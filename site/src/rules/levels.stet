@@ -1,6 +1,6 @@
 // The twelve beaches, from the easiest to the hardest. A test checks each par against the solver.
 import json
-import ./beach { Beach, Dune, Stone }
+import ./beach { Beach, Stone, dune }
 import ./game { Game }
 import ./grid { cell }
 import ./sketch { Sketch }
@@ -36,8 +36,6 @@ pub fn Level.renamed(take self, name: Str) -> Level {
 }
 
 fn stone(word: Str, column: Int, row: Int) -> Stone { Stone { word, cell: cell(column, row) } }
-
-fn dune(column: Int, row: Int, radius: Int) -> Dune { Dune { center: cell(column, row), radius } }
 
 pub const levels: List<Level> = [
   Level {

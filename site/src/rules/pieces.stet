@@ -1,6 +1,6 @@
 // The changes that a player can make to a sketch.
 import ./beach { Dune, Stone }
-import ./flaws { are_crowded, is_too_near, longest_reach }
+import ./flaws { fits_a_stone, longest_reach }
 import ./grid { Cell, cell, distance, last_column, last_row }
 import ./sketch { Sketch }
 
@@ -68,12 +68,7 @@ pub fn resize_dune(edit sketch: Sketch, dune: Int, steps: Int) {
 }
 
 pub fn add_stone(edit sketch: Sketch, word: Str) -> Piece {
-  place = place_for_new_piece(it => {
-    not is_too_near(it, sketch.nest)
-      and not is_too_near(it, sketch.fox_start)
-      and not sketch.stones.any(stone => are_crowded(it, stone.cell))
-  })
-
+  place = place_for_new_piece(it => fits_a_stone(it, sketch.nest, sketch.fox_start, sketch.stones))
   sketch.stones.push(Stone { word, cell: place })
   :stone(word)
 }

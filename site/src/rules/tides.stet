@@ -2,8 +2,9 @@
 // the solver finds one that takes exactly par.
 import random { Rng }
 import time { Date }
-import ./beach { Beach, Dune, Stone }
+import ./beach { Beach, Dune, Stone, dune }
 import ./families { families }
+import ./flaws { fits_a_stone }
 import ./game { Game }
 import ./grid { Cell, cell, distance, last_column, last_row }
 import ./levels { Level }
@@ -15,8 +16,6 @@ const families_on_a_beach = 3
 const stones_in_the_dunes = 2
 
 data Coast { nest: Cell, dunes: List<Dune> }
-
-fn dune(column: Int, row: Int, radius: Int) -> Dune { Dune { center: cell(column, row), radius } }
 
 const coasts: List<Coast> = [
   Coast { nest: cell(8, 8), dunes: [dune(26, 0, 4)] },
@@ -70,7 +69,7 @@ fn scatter(coast: Coast, edit rng: Rng) -> Beach? {
         is_at_edge(place) and not beach.is_in_dunes(place)
       }
 
-      is_wanted and has_room(beach, place)
+      is_wanted and fits_a_stone(place, beach.nest, beach.fox_start, beach.stones)
     })
 
     beach.stones.push(Stone { word, cell: try rng.choice(places) })
@@ -87,13 +86,4 @@ fn is_fair_start(coast: Coast, place: Cell) -> Bool {
 
 fn is_at_edge(place: Cell) -> Bool {
   place.column <= 4 or place.column >= last_column - 4 or place.row <= 1 or place.row == last_row
-}
-
-// A stone is much wider than its cell, and mustn't cover the fox, the nest or another stone.
-fn has_room(beach: Beach, place: Cell) -> Bool {
-  distance(place, beach.nest) >= 3
-    and distance(place, beach.fox_start) >= 3
-    and beach.stones.all(stone => {
-      (stone.cell.column - place.column).abs() >= 7 or (stone.cell.row - place.row).abs() >= 2
-    })
 }

@@ -11,7 +11,7 @@ pub view Ending(on.browse) {
   <section class="ending">
     if feats.is_won and session.is_trial {
       <h2>"It works"</h2>
-      <p>{words_and_par()}</p>
+      <p>{session.words_and_par}</p>
       <TryAgain/>
     } else if feats.is_won {
       <h2>"{feats.chicks().with_noun("chick", "chicks")} hatched!"</h2>
@@ -47,10 +47,6 @@ view TryAgain() {
   <button class="primary" autofocus on.click={session.move_on(session.level)}>"Try again"</button>
 }
 
-fn words_and_par() -> Text {
-  "{session.game.turns.size.with_noun("word", "words")}, par {session.level.par}"
-}
-
 view Feat(is_done: Bool, children: view()) {
   <li class.done={is_done}>
     <Icon name={if is_done { icons.bird } else { icons.egg }}/>
@@ -68,7 +64,7 @@ fn copy_result() {
 
   // A name from a link that was written by hand could have a line break in it.
   name = level.name.lines().join(" ")
-  var result = "The Broken Wing Trick: {name}\n{brood} {words_and_par()}"
+  var result = "The Broken Wing Trick: {name}\n{brood} {session.words_and_par}"
   if level.is_made { result.add("\n{link.to(level)}") }
   if await Clipboard.write(result) {
     toasts.show("Copied.", kind: :success)

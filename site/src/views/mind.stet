@@ -32,9 +32,7 @@ pub view Mind() {
 // The words that have been played so far.
 pub view Turns() {
   <div class="turns">
-    <p class="count">
-      "{session.game.turns.size.with_noun("word", "words")}, par {session.level.par}"
-    </p>
+    <p class="count">{session.words_and_par}</p>
     <ol aria-label="Words played">
       for i, turn in session.game.turns key i {
         <li class.stumble={turn.verdict != :listed}>
