@@ -5,9 +5,10 @@ import ./my_beaches
 import ./results
 import ./rules/design { Design }
 import ./rules/draft { Draft }
-import ./rules/game { Game, Letter, with_enter, with_letter }
+import ./rules/game { Game, Letter }
 import ./rules/hints { Answer }
 import ./rules/levels { Level }
+import ./rules/moves { with_enter, with_letter }
 import ./rules/round { Round }
 
 // The maker opens with this draft, and holds the changes to it. A trial looks like the game.

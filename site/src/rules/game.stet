@@ -2,6 +2,7 @@
 import ./beach { Beach }
 import ./fox { Memory }
 import ./grid { Cell, distance, step_toward }
+import ./moves { can_enter, can_press, entering, with_keys }
 
 pub type Letter = u8 where 'A' <= it <= 'Z'
 pub type Outcome = playing | won | lost
@@ -42,24 +43,6 @@ pub type Game {
   // Whatever move is added later, it can't take letters back either.
   claim every pub method { keeps_letters(old self, self) }
 
-// The letters that had been typed are still there, or else they've been played as a word.
-spec fn keeps_letters(before: Game, after: Game) -> Bool {
-  if after.turns == before.turns { return after.typed.starts_with(before.typed) }
-  after.turns.size > before.turns.size
-    and after.turns.starts_with(before.turns)
-    and after.turns[before.turns.size].word.starts_with(before.typed)
-}
-
-spec fn place_after(start: Cell, trail: [Step], steps: Int) -> Cell {
-  require 0 <= steps <= trail.size
-
-  if steps == 0 { start } else { trail[steps - 1].to }
-}
-
-spec fn walked(from: Cell, goal: Cell, steps: Int) -> Cell {
-  if steps <= 0 { from } else { step_toward(walked(from, goal, steps - 1), goal) }
-}
-
 pub fn Game.new(take beach: Beach) -> Game {
   claim result.outcome == :playing and result.fox == beach.fox_start and result.typed.is_empty()
   claim result.beach.value == beach and result.word_start == result.fox and result.turns.is_empty()
@@ -72,12 +55,6 @@ pub fn Game.new(take beach: Beach) -> Game {
 
 // The stone that he's running toward, by its position in the beach's list.
 pub fn Game.guess(self) -> Int? { fox.guess(@record, @typed) }
-
-// Two games with the same letters and the same record give the same guess, wherever the fox stands
-// and whatever words the player has.
-pub proof fn judges_only_letters_and_record(one: Game, other: Game) {
-  claim if one.typed == other.typed and one.record == other.record { one.guess() == other.guess() }
-}
 
 pub fn Game.steps_from_nest(self) -> Int { distance(@fox, @beach.nest) }
 
@@ -194,73 +171,6 @@ fn Game.take_free_move(edit self) {
   if @fox == nest { @outcome = :lost }
 }
 
-// These two are the player's two moves, in a form that a claim can call.
-pub fn with_letter(game: Game, letter: Letter) -> Game {
-  var next = game
-  next.type_letter(letter)
-  next
-}
-
-pub fn with_enter(game: Game) -> Game {
-  var next = game
-  next.finish_word()
-  next
-}
-
-// The game after the player has pressed each of these keys in turn.
-pub spec fn with_keys(game: Game, keys: [u8]) -> Game {
-  key = keys.last() else return game
-  before = with_keys(game, keys[..keys.size - 1])
-  if Letter.of(key) is some(letter) { with_letter(before, letter) } else { before }
-}
-
-// The game after the player has pressed these keys, and then Enter.
-pub spec fn entering(game: Game, keys: [u8]) -> Game { with_enter(with_keys(game, keys)) }
-
-// Two games are alike if they differ only in the trail and the words that led to them.
-pub spec fn are_alike(one: Game, other: Game) -> Bool {
-  one.beach == other.beach
-    and one.fox == other.fox
-    and one.record == other.record
-    and one.typed == other.typed
-    and one.word_start == other.word_start
-    and one.outcome == other.outcome
-}
-
-// A proof knows nothing about a move that runs out of memory, so these two say that none does.
-spec fn can_press(game: Game, keys: [u8]) -> Bool {
-  key = keys.last() else return true
-  earlier = keys[..keys.size - 1]
-  can_press(game, earlier)
-    and (if Letter.of(key) is some(letter) {
-      with_letter(with_keys(game, earlier), letter) returns _
-    })
-}
-
-pub spec fn can_enter(game: Game, keys: [u8]) -> Bool {
-  can_press(game, keys) and with_enter(with_keys(game, keys)) returns _
-}
-
-pub proof fn games_that_are_alike_stay_so(one: Game, other: Game, keys: [u8]) {
-  require are_alike(one, other), can_enter(one, keys), can_enter(other, keys)
-  claim are_alike(entering(one, keys), entering(other, keys))
-
-  keys_keep_games_alike(one, other, keys)
-  enter_keeps_games_alike(with_keys(one, keys), with_keys(other, keys))
-}
-
-proof fn keys_keep_games_alike(one: Game, other: Game, keys: [u8]) {
-  require are_alike(one, other), can_press(one, keys), can_press(other, keys)
-  claim are_alike(with_keys(one, keys), with_keys(other, keys))
-
-  if keys.size > 0 { keys_keep_games_alike(one, other, keys[..keys.size - 1]) }
-}
-
-proof fn enter_keeps_games_alike(one: Game, other: Game) {
-  require are_alike(one, other), with_enter(one) returns _, with_enter(other) returns _
-  claim are_alike(with_enter(one), with_enter(other))
-}
-
 // The game as it would be after typing these letters and finishing the word.
 pub fn Game.after(self, letters: Str) -> Game {
   claim identical(result, entering(self, letters.bytes))
@@ -297,4 +207,30 @@ pub fn Game.completing(self, word: Str) -> Game? {
 
   if @outcome != :playing { return none }
   @after(try word.strip_prefix(@typed))
+}
+
+// The rest of this file serves the claims above, and is never run.
+
+// The letters that had been typed are still there, or else they've been played as a word.
+spec fn keeps_letters(before: Game, after: Game) -> Bool {
+  if after.turns == before.turns { return after.typed.starts_with(before.typed) }
+  after.turns.size > before.turns.size
+    and after.turns.starts_with(before.turns)
+    and after.turns[before.turns.size].word.starts_with(before.typed)
+}
+
+spec fn place_after(start: Cell, trail: [Step], steps: Int) -> Cell {
+  require 0 <= steps <= trail.size
+
+  if steps == 0 { start } else { trail[steps - 1].to }
+}
+
+spec fn walked(from: Cell, goal: Cell, steps: Int) -> Cell {
+  if steps <= 0 { from } else { step_toward(walked(from, goal, steps - 1), goal) }
+}
+
+// Two games with the same letters and the same record give the same guess, wherever the fox stands
+// and whatever words the player has.
+pub proof fn judges_only_letters_and_record(one: Game, other: Game) {
+  claim if one.typed == other.typed and one.record == other.record { one.guess() == other.guess() }
 }

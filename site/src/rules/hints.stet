@@ -1,5 +1,6 @@
 // Advice for a player who's stuck.
-import ./game { Game, with_enter }
+import ./game { Game }
+import ./moves { with_enter }
 import ./solver { following, longest_plan, solve, wins }
 
 pub type Hint = try_word(word: Text, words_to_go: Int) | give_up_word | start_over

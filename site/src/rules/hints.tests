@@ -1,4 +1,4 @@
-import ./game { with_letter }
+import ./moves { with_letter }
 import ./helpers { can_finish_in, can_win_in }
 import ./levels { levels }
 

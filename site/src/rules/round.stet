@@ -3,8 +3,9 @@
 // says, what comes back is a game that the rules allow.
 import json { Json }
 import ./design { Design }
-import ./game { Game, Letter, entering, with_enter, with_keys, with_letter }
+import ./game { Game, Letter }
 import ./levels { Level, levels }
+import ./moves { entering, with_enter, with_keys, with_letter }
 import ./ruling
 import ./tides
 

@@ -1,6 +1,7 @@
 // Finds the shortest way to win, for hints and for par. It plays by the game's own rules.
-import ./game { Game, are_alike, can_enter, entering }
+import ./game { Game }
 import ./grid { Cell }
+import ./moves { are_alike, can_enter, entering }
 
 // No beach has a par above this, and each further word makes the search several times longer.
 pub const longest_plan = 6
@@ -167,7 +168,7 @@ proof fn every_ending_one_word_further(start: Game, words: Int, games: [Game], n
     if following(start, plan[..words]) is some(before) {
       prove is_covered(before, games)
       if games.first_where(other => are_alike(before, other)) is some(twin) {
-        game.games_that_are_alike_stay_so(before, twin, plan[words].bytes[before.typed.size..])
+        moves.games_that_are_alike_stay_so(before, twin, plan[words].bytes[before.typed.size..])
       }
     }
   }
