@@ -7,7 +7,7 @@ import ./rules/design { Design }
 import ./rules/draft { Draft }
 import ./rules/game { Game, Letter }
 import ./rules/hints { Answer }
-import ./rules/levels { Level }
+import ./rules/level { Level }
 import ./rules/moves { with_enter, with_letter }
 import ./rules/round { Round }
 

@@ -2,7 +2,7 @@
 import browser
 import router
 import ./rules/design { Design, code_prefix }
-import ./rules/levels { Level }
+import ./rules/level { Level }
 
 pub fn to(level: Level) -> Text {
   "{window.origin}{window.location.pathname}#{Design.of(level).to_code()}"

@@ -1,7 +1,7 @@
 // The beaches that the player has made or been sent, which are kept in the browser.
 import storage
 import ./rules/design { Design }
-import ./rules/levels { Level }
+import ./rules/level { Level }
 import ./rules/shelf { Shelf }
 
 live saved = storage.slot("beaches", Shelf {}, shows_notice: false)

@@ -6,7 +6,7 @@ import ./rules/design { Design }
 import ./rules/draft { Draft }
 import ./rules/game { Letter }
 import ./rules/hints { Answer }
-import ./rules/levels { Level }
+import ./rules/level { Level }
 import ./rules/score
 import ./sound
 

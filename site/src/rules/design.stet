@@ -3,7 +3,7 @@
 import codec
 import json { Json }
 import unicode
-import ./levels { Level }
+import ./level { Level }
 import ./sketch { Sketch }
 
 pub const code_prefix = "beach-"

@@ -1,6 +1,6 @@
 // The work that's in the maker. None of it is kept between visits.
 import ./design { Design }
-import ./levels { Level }
+import ./level { Level }
 import ./pieces { Piece }
 
 pub data Draft {

@@ -3,7 +3,8 @@ import ./beach { Dune, Stone }
 import ./design { Design }
 import ./game { Game }
 import ./grid { cell }
-import ./levels { Level, levels }
+import ./level { Level }
+import ./levels { levels }
 import ./ruling
 import ./sketch { Sketch }
 

@@ -1,44 +1,12 @@
 // The twelve beaches, from the easiest to the hardest. A test checks each par against the solver.
-import json
 import ./beach { Beach, Stone, dune }
-import ./game { Game }
 import ./grid { cell }
-import ./sketch { Sketch }
-import ./solver { is_par }
-
-// Par is the fewest listed words that can win the beach. A level that a player has made comes from
-// ruling.stet.
-pub type Level {
-  pub readonly name: Text,
-  pub readonly tip: Text,
-  pub readonly par: Int,
-  pub readonly beach: Beach,
-  pub readonly is_made: Bool = false,
-}
-  // However a made beach reached the player, its par is true.
-  claim if @is_made { is_par(Game(@beach), @par) }
-
-pub fn Level.new(name: Str, tip: Str, par: Int, beach: Beach) -> Level {
-  Level { name, tip, par, beach }
-}
-
-pub fn Level.made(name: Str, par: Int, beach: Beach) -> Level {
-  proved require is_par(Game(beach), par)
-
-  tip = "This beach was made by hand. Keep fooling him until a word leaves him in the dunes."
-  Level { name, tip, par, beach, is_made: true }
-}
-
-pub fn Level.renamed(take self, name: Str) -> Level {
-  claim result.beach == @beach and result.par == @par and result.is_made == @is_made
-
-  Level { ..self, name }
-}
+import ./level { Level }
 
 fn stone(word: Str, column: Int, row: Int) -> Stone { Stone { word, cell: cell(column, row) } }
 
 pub const levels: List<Level> = [
-  Level {
+  Level(
     name: "First Flutter",
     tip: "Type CARPET, and he'll run toward CARP until the E gives you away. Keep fooling him until a word leaves him in the green dunes.",
     par: 3,
@@ -49,8 +17,8 @@ pub const levels: List<Level> = [
       stones: [stone("CARP", 26, 4), stone("PUFF", 22, 0), stone("WHISK", 28, 6)],
       words: ["CARPET", "PUFFIN", "WHISKER"],
     },
-  },
-  Level {
+  ),
+  Level(
     name: "Once Bitten",
     tip: "Each trick scratches a letter on the stone. He won't believe it again until you've typed past the scratches.",
     par: 3,
@@ -63,8 +31,8 @@ pub const levels: List<Level> = [
       ],
       words: ["MONKEY", "MOTHER", "SHEET", "SHELF"],
     },
-  },
-  Level {
+  ),
+  Level(
     name: "Second Thoughts",
     tip: "When several stones fit, he picks the shortest word, and swerves when a letter rules it out.",
     par: 3,
@@ -78,8 +46,8 @@ pub const levels: List<Level> = [
       ],
       words: ["CARAT", "CARPET", "CARTON", "CRANK", "CRATER"],
     },
-  },
-  Level {
+  ),
+  Level(
     name: "Mind the Eggs",
     tip: "He runs straight, and if the nest is in his way he'll find it. Lead him around.",
     par: 3,
@@ -93,8 +61,8 @@ pub const levels: List<Level> = [
       ],
       words: ["BUCKLE", "BUTTON", "GRAPH", "GRAVEL", "PUFFIN", "PUPPET"],
     },
-  },
-  Level {
+  ),
+  Level(
     name: "The Long Way Round",
     tip: "A word that gains no ground can still line him up for the next one.",
     par: 3,
@@ -108,8 +76,8 @@ pub const levels: List<Level> = [
       ],
       words: ["SPANISH", "SPARE", "SPARKLE", "TURBAN", "TURNIP"],
     },
-  },
-  Level {
+  ),
+  Level(
     name: "Crying Wolf",
     tip: "He prefers the stones that have fooled him least. Spoil the bad ones, and he'll trust the good one.",
     par: 4,
@@ -123,8 +91,8 @@ pub const levels: List<Level> = [
       ],
       words: ["CANAL", "CANDY", "CANOE", "WALLET", "WALLOW", "WALTZ"],
     },
-  },
-  Level {
+  ),
+  Level(
     name: "Barnacle Bay",
     tip: "He starts on the wrong side of the nest, and the dunes are a long way off.",
     par: 4,
@@ -138,8 +106,8 @@ pub const levels: List<Level> = [
       ],
       words: ["BARGAIN", "BARNYARD", "BARREN", "PLANKTON", "PLANT", "PLASTIC", "PLATEAU"],
     },
-  },
-  Level {
+  ),
+  Level(
     name: "Whisker Point",
     tip: "A good trick can be worth playing twice.",
     par: 4,
@@ -156,27 +124,22 @@ pub const levels: List<Level> = [
         "CHAIN", "CHAPTER", "CHARITY", "CHARM", "PICKET", "PILLOW", "PIRANHA", "WHISKER", "WHISPER",
       ],
     },
-  },
-  Level {
-    name: "Twin Dunes",
-    tip: "Two dunes, but the nearer one is a trap.",
-    par: 4,
-    beach: Beach {
-      nest: cell(14, 8),
-      fox_start: cell(21, 9),
-      dunes: [dune(1, 1, 3), dune(27, 1, 3)],
-      stones: [
-        stone("LIMB", 13, 1), stone("LIME", 24, 4), stone("LIMP", 26, 10), stone("MUSK", 10, 10),
-        stone("MUSSEL", 1, 5), stone("MUSTANG", 25, 7), stone("STAMP", 20, 0),
-        stone("STARLING", 2, 8), stone("STATUE", 6, 0),
-      ],
-      words: [
-        "LIMBO", "LIMERICK", "LIMPET", "MUSIC", "MUSKET", "MUSTARD", "STAMPEDE", "STARLIT",
-        "STARVE", "STATUS",
-      ],
-    },
-  },
-  Level {
+  ),
+  Level(name: "Twin Dunes", tip: "Two dunes, but the nearer one is a trap.", par: 4, beach: Beach {
+    nest: cell(14, 8),
+    fox_start: cell(21, 9),
+    dunes: [dune(1, 1, 3), dune(27, 1, 3)],
+    stones: [
+      stone("LIMB", 13, 1), stone("LIME", 24, 4), stone("LIMP", 26, 10), stone("MUSK", 10, 10),
+      stone("MUSSEL", 1, 5), stone("MUSTANG", 25, 7), stone("STAMP", 20, 0),
+      stone("STARLING", 2, 8), stone("STATUE", 6, 0),
+    ],
+    words: [
+      "LIMBO", "LIMERICK", "LIMPET", "MUSIC", "MUSKET", "MUSTARD", "STAMPEDE", "STARLIT",
+      "STARVE", "STATUS",
+    ],
+  }),
+  Level(
     name: "Sherbet Sands",
     tip: "Small gains add up, so long as you don't wear out the stone that you'll need last.",
     par: 5,
@@ -194,24 +157,19 @@ pub const levels: List<Level> = [
         "SHELTER", "SHERRY",
       ],
     },
-  },
-  Level {
-    name: "Dragon's Tail",
-    tip: "There's just one way to do it in five.",
-    par: 5,
-    beach: Beach {
-      nest: cell(22, 6),
-      fox_start: cell(26, 2),
-      dunes: [dune(0, 2, 3), dune(0, 6, 2)],
-      stones: [
-        stone("CORAL", 24, 10), stone("CORN", 1, 9), stone("CORSAIR", 12, 10), stone("CRANE", 2, 0),
-        stone("CRATE", 12, 0), stone("CRAYFISH", 3, 3), stone("DRAGON", 27, 7),
-        stone("DRAPE", 21, 1), stone("DRAWER", 2, 6),
-      ],
-      words: ["CORK", "CORNER", "CORSET", "CRANK", "CRATER", "CRAYON", "DRAGOON", "DRAMA", "DRAWL"],
-    },
-  },
-  Level {
+  ),
+  Level(name: "Dragon's Tail", tip: "There's just one way to do it in five.", par: 5, beach: Beach {
+    nest: cell(22, 6),
+    fox_start: cell(26, 2),
+    dunes: [dune(0, 2, 3), dune(0, 6, 2)],
+    stones: [
+      stone("CORAL", 24, 10), stone("CORN", 1, 9), stone("CORSAIR", 12, 10), stone("CRANE", 2, 0),
+      stone("CRATE", 12, 0), stone("CRAYFISH", 3, 3), stone("DRAGON", 27, 7),
+      stone("DRAPE", 21, 1), stone("DRAWER", 2, 6),
+    ],
+    words: ["CORK", "CORNER", "CORSET", "CRANK", "CRATER", "CRAYON", "DRAGOON", "DRAMA", "DRAWL"],
+  }),
+  Level(
     name: "The Old Fox",
     tip: "Six words, in the one right order. Good luck, little bird.",
     par: 6,
@@ -229,30 +187,10 @@ pub const levels: List<Level> = [
         "PLATEAU",
       ],
     },
-  },
+  ),
 ]
 
-// What tells one beach from another, and what its result is kept under. A made beach can have any
-// name, so it's known by what lies on it.
-pub fn Level.key(self) -> Text {
-  if @is_made { "made " + json.encode(Sketch.of(@beach)) } else { @name }
-}
-
-// No beach's result is given to another, and renaming a made beach doesn't lose its own.
-pub proof fn made_beaches_share_a_key_only_if_they_are_the_same(one: Level, other: Level) {
-  require one.is_made, other.is_made
-  claim if one.beach == other.beach { one.key() == other.key() }
-  claim if one.key() == other.key() {
-    json.try_decode<Sketch>(json.encode(Sketch.of(one.beach))) == Sketch.of(one.beach)
-      and one.beach == other.beach
-  }
-}
-
-pub proof fn a_made_beach_never_has_the_key_of_a_named_one(made: Level, named: Level) {
-  require made.is_made, not named.is_made, not named.name.starts_with("made ")
-  claim made.key() != named.key()
-}
-
-pub fn Level.next(self) -> Level? {
-  levels.get((try levels.find_where(level => level == self)) + 1)
+// Only one of the twelve has a next, and the last of them doesn't.
+pub fn next_after(level: Level) -> Level? {
+  levels.get((try levels.find_where(other => other == level)) + 1)
 }

@@ -1,4 +1,5 @@
 import ./fox
+import ./game { Game }
 import ./grid { Cell, distance }
 
 // Where he stands at the end of each win by listed words, however many.

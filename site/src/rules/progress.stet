@@ -1,6 +1,7 @@
 // The best result on each beach, which is kept between visits.
 import json { Json }
-import ./levels { Level, levels }
+import ./level { Level }
+import ./levels { levels }
 import ./score { Chicks }
 
 // Beaches are known by their levels' keys.

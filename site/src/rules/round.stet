@@ -4,7 +4,8 @@
 import json { Json }
 import ./design { Design }
 import ./game { Game, Letter }
-import ./levels { Level, levels }
+import ./level { Level }
+import ./levels { levels }
 import ./moves { entering, with_enter, with_keys, with_letter }
 import ./ruling
 import ./tides

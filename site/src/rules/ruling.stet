@@ -4,7 +4,7 @@ import ./beach { Beach }
 import ./design { Design, tidying_twice_is_tidying_once }
 import ./flaws { Flaw, longest_name }
 import ./game { Game }
-import ./levels { Level }
+import ./level { Level }
 import ./solver
 import ./sketch { Sketch }
 

@@ -1,6 +1,6 @@
 import ./grid { cell }
 import ./helpers { can_win_in, flutter_design, made }
-import ./levels { levels }
+import ./levels { levels, next_after }
 
 fn outcome(design: Design, surveys: [Survey] = []) -> Text {
   match judge(design, surveys) {
@@ -34,7 +34,7 @@ test "a copy of each of the twelve has its par, and no next beach" {
   set_time_limit(120s)
   level = levels[each(0..levels.size)]
   twin = made(Design.of(level))
-  expect twin.par == level.par and twin.name == level.name and twin.next() is none
+  expect twin.par == level.par and twin.name == level.name and next_after(twin) is none
 }
 
 test "taking a word away can raise the par, or put it out of reach" {

@@ -7,7 +7,7 @@ import ./families { families }
 import ./flaws { fits_a_stone }
 import ./game { Game }
 import ./grid { Cell, cell, distance, last_column, last_row }
-import ./levels { Level }
+import ./level { Level }
 import ./solver
 
 const name_prefix = "Tide of "

@@ -7,7 +7,8 @@ import ../judging { judging }
 import ../my_beaches
 import ../results
 import ../rules/design { Design }
-import ../rules/levels { Level, levels }
+import ../rules/level { Level }
+import ../rules/levels { levels }
 import ../rules/tides
 import ../session
 import ./copy_link { CopyLink }

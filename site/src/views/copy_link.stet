@@ -3,7 +3,7 @@ import icons { Icon }
 import widgets/dialog
 import widgets/toasts
 import ../link
-import ../rules/levels { Level }
+import ../rules/level { Level }
 
 pub view CopyLink(level: Level, shows_link: Bool = false, ...button) {
   var was_refused = false

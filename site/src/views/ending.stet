@@ -2,6 +2,7 @@
 import icons { Icon }
 import widgets/toasts
 import ../link
+import ../rules/levels { next_after }
 import ../session
 import ./trial { BackToMaker }
 
@@ -22,7 +23,7 @@ pub view Ending(on.browse) {
           "Do it in {session.level.par.with_noun("word", "words")}, with no free move or hint"
         </Feat>
       </ul>
-      if session.level.next() is some(next) {
+      if next_after(session.level) is some(next) {
         <button class="primary" autofocus on.click={session.move_on(next)}>"Next beach"</button>
       } else {
         <button class="primary" autofocus on.click={on.browse()}>"Choose a beach"</button>

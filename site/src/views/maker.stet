@@ -2,7 +2,7 @@
 import icons { Icon }
 import ../judging { judging }
 import ../rules/draft { Draft }
-import ../rules/levels { Level }
+import ../rules/level { Level }
 import ../rules/ruling { Ruling }
 import ../session
 import ./board { Board }

@@ -4,7 +4,7 @@ import widgets/toasts
 import ../judging { judging }
 import ../link
 import ../rules/design { Design }
-import ../rules/levels { Level }
+import ../rules/level { Level }
 import ../session
 
 pub view Offer(code: Str, on.play) {
