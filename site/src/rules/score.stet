@@ -19,31 +19,16 @@ pub fn Feats.chicks(self) -> Chicks {
   [@is_won, @is_flawless, @is_within_par].count(is_done => is_done)
 }
 
+// A stumble is a penalty, so a win with one hatches one chick, however few words it took.
 pub proof fn chicks_are_earned(game: Game, par: Int, was_helped: Bool) {
-  spec chicks = feats(game, par, was_helped).chicks()
-  claim (chicks > 0) == (game.outcome == :won)
-  claim (chicks == 3)
-    == (game.outcome == :won
-      and game.turns.size <= par
-      and not was_helped
-      and (every turn in game.turns { turn.verdict == :listed }))
-}
-
-// A stumble is a penalty, so it earns no prize, however few words it lets the player win in.
-pub proof fn a_win_with_a_stumble_hatches_one(game: Game, par: Int, was_helped: Bool) {
-  claim if game.outcome == :won and (any turn in game.turns { turn.verdict != :listed }) {
-    feats(game, par, was_helped).chicks() == 1
-  }
-}
-
-// The third chick needs the second.
-pub proof fn each_feat_hatches_one(game: Game, par: Int, was_helped: Bool) {
   spec earned = feats(game, par, was_helped)
   spec is_won = game.outcome == :won
   spec is_clean = every turn in game.turns { turn.verdict == :listed }
   spec is_quick = game.turns.size <= par and not was_helped
+  claim (earned.chicks() == 0) == (not is_won)
   claim (earned.chicks() == 1) == (is_won and not is_clean)
   claim (earned.chicks() == 2) == (is_won and is_clean and not is_quick)
+  claim (earned.chicks() == 3) == (is_won and is_clean and is_quick)
 
   // The ending ticks off each of these by name.
   claim earned.is_won == is_won
