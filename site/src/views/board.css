@@ -1,5 +1,4 @@
 .board { outline: none; user-select: none; -webkit-user-select: none }
-canvas { pointer-events: none }
 
 .handle {
   position: absolute;

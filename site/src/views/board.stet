@@ -1,13 +1,11 @@
 // The maker's picture, with a button over each piece by which to move it.
-import browser
 import ../picture/layout { Point, center_of, nearest_cell }
-import ../picture/still
 import ../picture/stones
 import ../rules/beach { Stone }
 import ../rules/grid { Cell }
 import ../rules/pieces { Direction, Piece, pieces_of, place_of }
 import ../rules/sketch { Sketch }
-import ./stage { fit_to_screen, pen_of }
+import ./still_picture { StillPicture }
 
 // A stone's button fits letters of this size, which is between a phone's and a desk's.
 const handle_text_size = 25.0
@@ -19,7 +17,6 @@ data Grip { pointer: Int, hold: Hold }
 
 pub view Board(edit sketch: Sketch, edit chosen: Piece?) {
   var grip: Grip? = none
-  var painted: (Sketch, Piece?)? = none
 
   // A browser gives a button any touch that lands near it. One that's just beside the chosen piece
   // is meant for the sand.
@@ -71,20 +68,6 @@ pub view Board(edit sketch: Sketch, edit chosen: Piece?) {
     event.prevent_default()
   }
 
-  fn keep_painted(canvas: HTMLCanvasElement) {
-    // A canvas comes back blank when the browser resets its graphics.
-    canvas.on_contextrestored(_ => @painted = none)
-    loop {
-      if fit_to_screen(canvas) or @painted != some((@sketch, @chosen)) {
-        pen = pen_of(canvas) else return
-        still.draw(pen, @sketch, @chosen, layout.text_size(F64(canvas.client_width)))
-        @painted = (@sketch, @chosen)
-      }
-
-      _ = await Window.next_frame()
-    }
-  }
-
   // A click on the sand leaves the focus on the piece that it moves.
   <div
     class="stage board"
@@ -97,7 +80,7 @@ pub view Board(edit sketch: Sketch, edit chosen: Piece?) {
     on.pointerup={release(event)}
     on.pointercancel={@grip = none}
   >
-    <canvas id="sketch" aria-hidden="true" on.mount={await keep_painted(element)}></canvas>
+    <StillPicture sketch={@sketch} chosen={@chosen}/>
     for piece in pieces_of(@sketch) key piece.title() {
       <Handle
         piece={piece}

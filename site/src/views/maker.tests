@@ -1,8 +1,8 @@
 import test_tabs { BrowserTab, css }
 import ../helpers {
-  choose_beach, copy_link, head_start, link_to, made_beaches, open_game, open_maker, open_phone,
-  path_of, place_of, press_keys, ruling, scene, tab_to, tap_keys, type_letters, wait_for_par,
-  wait_out_double_tap,
+  choose_beach, color_at, copy_link, head_start, link_to, made_beaches, open_game, open_maker,
+  open_phone, path_of, place_of, press_keys, ruling, scene, tab_to, tap_keys, type_letters,
+  wait_for_frames, wait_for_par, wait_out_double_tap,
 }
 import ../rules/levels { levels }
 
@@ -104,6 +104,19 @@ test "an earlier layout's par is never shown, and can't be saved" {
   }
 
   expect ruling(tab) == "Par 1" and tab.is_enabled("Save")
+}
+
+// First Flutter's dune reaches the cell at (650, 236) in the picture, until it's made smaller.
+test "the maker's picture follows a change to the layout" {
+  tab = open_game()
+  open_maker(tab)
+  grass = color_at(tab, "#sketch", 650.0, 236.0)
+  tab.focus("Dune 1")
+  wait_for_frames()
+  tab.press("-")
+  wait_for_frames()
+  sand = color_at(tab, "#sketch", 650.0, 236.0)
+  expect grass.g > grass.r and sand.r > sand.g > sand.b
 }
 
 test "each change to First Flutter gives its par, or says what's wrong" {

@@ -8,21 +8,17 @@ import ../picture/scene
 import ../rules/game { Game }
 import ../rules/grid
 import ../session
-
-const widest_canvas = 2400
+import ./canvases { backdrop, fit_to_screen, pen_of }
 
 pub view Stage() {
-  // A reset of the browser's graphics wipes both. The scene is drawn at each frame anyway.
-  <canvas
-    id="ground"
-    aria-hidden="true"
-    on.mount={element.on_contextrestored(_ => paint_ground(element.width))}
-  ></canvas>
+  live sand = backdrop(session.attempt)
+
+  <canvas id="ground" aria-hidden="true" on.mount={@sand.attach(element)}></canvas>
   <canvas
     id="scene"
     role="img"
     aria-label={describe(session.game)}
-    on.mount={await animate(element)}
+    on.mount={await animate(element, @sand)}
   ></canvas>
 }
 
@@ -39,19 +35,19 @@ fn describe(game: Game) -> Text {
   sentences.join(" ")
 }
 
-fn animate(canvas: HTMLCanvasElement) {
-  loop { await show_attempt(canvas) }
+fn animate(canvas: HTMLCanvasElement, sand: backdrop<Int>) {
+  loop { await show_attempt(canvas, sand) }
 }
 
 // Draws each frame of the present game, and returns when another has begun.
-fn show_attempt(canvas: HTMLCanvasElement) {
+fn show_attempt(canvas: HTMLCanvasElement, sand: backdrop<Int>) {
   attempt = copy session.attempt
   var motion = Motion(session.game)
   var last_frame: F64? = none
   loop {
     now = await Window.next_frame()
     if session.attempt != attempt { return }
-    if fit_to_screen(canvas) or last_frame is none { paint_ground(canvas.width) }
+    if sand.pen_if_stale() is some(pen) { paint_ground(pen) }
 
     // A hidden tab gets no frames, so a long gap counts as a short one.
     advance(edit motion, min(now - (last_frame else now), 100.0) / 1000.0)
@@ -70,41 +66,19 @@ fn advance(edit motion: Motion, seconds: F64) {
   }
 }
 
-// Gives the canvas a pixel for each of the screen's, and returns whether that changed it.
-pub fn fit_to_screen(canvas: HTMLCanvasElement) -> Bool {
-  pixels = (F64(canvas.client_width) * window.device_pixel_ratio).to_int_clamped(1, widest_canvas)
-  if pixels == canvas.width and canvas.height == height_for(pixels) { return false }
-  resize(canvas, pixels)
-  true
-}
-
 fn paint_scene(canvas: HTMLCanvasElement, motion: Motion) {
+  _ = fit_to_screen(canvas)
   pen = pen_of(canvas) else return
   text_size = layout.text_size(F64(canvas.client_width))
   scene.draw(pen, session.game, motion, session.rehearsed_word, session.chicks, text_size)
 }
 
-fn paint_ground(pixels: Int) {
-  canvas = document.element("canvas#ground")
-  resize(canvas, pixels)
-  pen = pen_of(canvas) else return
+fn paint_ground(pen: Pen) {
+  // The sand covers only part of the last row of pixels, where the last beach would show through.
+  pen.clear_rect(0, 0, layout.width, 2.0 * layout.height)
+
+  // Any number will do, so long as a beach always has the same one and so the same pebbles.
   beach = session.game.beach
-  ground.draw(pen, beach.dunes, beach.nest.column * 100 + beach.fox_start.column)
-}
-
-fn resize(canvas: HTMLCanvasElement, pixels: Int) {
-  canvas.width = pixels
-  canvas.height = height_for(pixels)
-}
-
-fn height_for(width: Int) -> Int {
-  (F64(width) * layout.height / layout.width).ceil().to_int_clamped()
-}
-
-// A pen that draws in the picture's units.
-pub fn pen_of(canvas: HTMLCanvasElement) -> Pen? {
-  pen = try canvas.get_context("2d")
-  scale = F64(canvas.width) / layout.width
-  pen.set_transform(scale, 0, 0, scale, 0, 0)
-  pen
+  pebble_seed = beach.nest.column * 100 + beach.fox_start.column
+  ground.draw(pen, beach.dunes, pebble_seed)
 }
