@@ -1,14 +1,9 @@
-// The maker's picture, with a button over each piece by which to move it.
+// The maker's beach, on which a piece is dragged, or chosen and then given its place.
 import ../picture/layout { Point, center_of, nearest_cell }
-import ../picture/stones
-import ../rules/beach { Stone }
-import ../rules/grid { Cell }
-import ../rules/pieces { Direction, Piece, pieces_of, place_of }
+import ../rules/pieces { Piece, pieces_of, place_of }
 import ../rules/sketch { Sketch }
+import ./handle { Handle }
 import ./still_picture { StillPicture }
-
-// A stone's button fits letters of this size, which is between a phone's and a desk's.
-const handle_text_size = 25.0
 
 // What a pointer that's down has hold of. A piece keeps its offset from the pointer, so that it
 // doesn't jump as it's picked up.
@@ -52,22 +47,6 @@ pub view Board(edit sketch: Sketch, edit chosen: Piece?) {
     if @chosen is some(piece) { pieces.move(edit @sketch, piece, nearest_cell(to)) }
   }
 
-  fn press_key(piece: Piece, event: KeyEvent) {
-    if event.ctrl or event.meta or event.alt { return }
-    @chosen = piece
-    match (event.key[..], piece) {
-      ("Delete" | "Backspace", :stone(_) | :dune(_)) if not event.repeat => {
-        pieces.remove(edit @sketch, piece)
-        @chosen = none
-      }
-      ("+" | "=", :dune(i)) => pieces.resize_dune(edit @sketch, i, 1)
-      ("-", :dune(i)) => pieces.resize_dune(edit @sketch, i, -1)
-      else => pieces.nudge(edit @sketch, piece, direction_of(event.key) else return)
-    }
-
-    event.prevent_default()
-  }
-
   // A click on the sand leaves the focus on the piece that it moves.
   <div
     class="stage board"
@@ -82,64 +61,21 @@ pub view Board(edit sketch: Sketch, edit chosen: Piece?) {
   >
     <StillPicture sketch={@sketch} chosen={@chosen}/>
     for piece in pieces_of(@sketch) key piece.title() {
+      // Stet has an element hold the pointer from the moment of a press only if it has an
+      // on.pointermove too. The empty one is there for that, and the moves bubble up to `drag`.
       <Handle
         piece={piece}
         place={place_of(@sketch, piece)}
-        id={if @chosen == piece { "chosen" }}
-        aria-pressed={@chosen == piece}
+        sketch={edit @sketch}
+        chosen={edit @chosen}
         on.pointerdown={press_piece(piece, event)}
         on.pointermove={}
-        on.focus={@chosen = piece}
-        on.keydown={press_key(piece, event)}
       />
     }
   </div>
 }
 
-view Handle(piece: Piece, place: Cell, ...button) {
-  Footprint { center, width, height } = footprint_of(piece, place)
-
-  <button
-    class="plain handle"
-    class.pin={piece is :dune(_)}
-    class.figure={piece is :fox | :nest}
-    aria-label={piece.title()}
-    aria-description="Row {place.row + 1}, cell {place.column / 2 + 1}"
-    style.left="{100.0 * center.x / layout.width}%"
-    style.top="{100.0 * center.y / layout.height}%"
-    style.width="{100.0 * width / layout.width}%"
-    style.height="{100.0 * height / layout.height}%"
-    ...
-  >
-    if piece is :dune(i) { "{i + 1}" }
-  </button>
-}
-
-data Footprint { center: Point, width: F64, height: F64 }
-
-// A dune's pin is above its center and a stone hangs below its cell, so they can share one.
-fn footprint_of(piece: Piece, place: Cell) -> Footprint {
-  center = center_of(place)
-  match piece {
-    :nest => Footprint { center, width: 84.0, height: 56.0 }
-    :fox => Footprint { center: center.moved(0.0, -26.0), width: 96.0, height: 76.0 }
-    :dune(_) => Footprint { center: center.moved(0.0, -30.0), width: 40.0, height: 40.0 }
-    :stone(word) => {
-      stone = Stone { word, cell: place }
-      Footprint {
-        center: stones.face_of(stone, handle_text_size).moved(0.0, -6.0),
-        width: 2.0 * stones.half_width(stone, handle_text_size),
-        height: 62.0,
-      }
-    }
-  }
-}
-
 fn point_of(event: PointerEvent) -> Point {
   scale = layout.width / event.width
   Point { x: event.x * scale, y: event.y * scale }
-}
-
-fn direction_of(key: Str) -> Direction? {
-  Direction.from_name((try key.strip_prefix("Arrow")).lower_ascii())
 }
