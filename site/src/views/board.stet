@@ -50,6 +50,7 @@ pub view Board(edit sketch: Sketch, edit chosen: Piece?) {
   // A click on the sand leaves the focus on the piece that it moves.
   <div
     class="stage board"
+    data-double-tap="board"
     role="group"
     tabindex="-1"
     aria-label="The beach"

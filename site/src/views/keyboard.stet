@@ -45,6 +45,7 @@ pub view Keyboard() {
 
   <div
     class="keyboard"
+    data-double-tap="keys"
     role="group"
     aria-label="Keyboard"
     class.idle={session.is_ending_shown}

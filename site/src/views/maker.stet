@@ -14,8 +14,9 @@ pub view Maker(opening: Draft) {
   var draft = opening
   live judged = judging(@draft.design)
 
-  <main class="maker light">
-    <header>
+  // double_tap.stet guards all of this but its fields and the parts that are marked harmless.
+  <main class="maker light" data-double-tap="maker">
+    <header data-double-tap="harmless">
       <h1 tabindex="-1" autofocus>"Make a beach"</h1>
       <button on.click={session.close_maker()}>
         <Icon name={icons.arrow_left}/>
@@ -28,7 +29,7 @@ pub view Maker(opening: Draft) {
       <PieceTools sketch={edit @draft.design.sketch} chosen={edit @draft.chosen}/>
       <Supplies sketch={edit @draft.design.sketch} chosen={edit @draft.chosen}/>
       <label>"Name" <input autocomplete="off" value={edit @draft.design.name}/></label>
-      <div class="saving">
+      <div class="saving" data-double-tap="harmless">
         <Saving ruling={@judged.ruling} saved={edit @draft.saved}/>
         <TryIt ruling={@judged.ruling} draft={@draft}/>
         if @judged.ruling is :playable(level) and @draft.saved == level {

@@ -124,7 +124,7 @@ view Picker(noun: Str, stock: [Text], picked: [Text], most: Int, on.add: Text, o
     for word in words.filter(word => not picked.has(word)) { on.add(word) }
   }
 
-  <section class="picker">
+  <section class="picker" data-double-tap="picker">
     <h2>"{picked.size} of {most} {noun}s"</h2>
     <combobox.MultiSelect
       aria-label="Add a {noun}"
