@@ -146,6 +146,15 @@ The ticket left these open:
 23. **The picture comes back by itself** when the browser resets its graphics, in the game and in
     the maker, with the game or the layout as it was.
 
+## Known limits
+
+- If you rename the beach that you're playing and then remove it, the game has the old name after a
+  reload.
+- After a failed save and then a save in another tab, a tab can go on refusing to save.
+- One unreadable saved beach hides all of My beaches, and the next Save replaces the list.
+- A tap on the beach to close the maker's list also moves the chosen piece.
+- Start over doesn't ask first, and on a small screen it can be just above the keys.
+
 ## What's proved
 
 Most of the proofs are about the rules' own code, in site/src/rules. They don't cover how the page
