@@ -1,7 +1,7 @@
 import test_tabs { BrowserTab, css, wait }
 import ./helpers {
-  guess, open_game, spell, steps, take_hint, turns, type_letters, typed, wait_for_ending,
-  wait_for_hint, wait_for_other_tabs,
+  ending, guess, open_game, spell, steps, take_hint, turns, type_letters, typed, wait_for_ending,
+  wait_for_hint, wait_for_other_tabs, words_and_par,
 }
 
 with test_tabs
@@ -21,6 +21,24 @@ test "the guess and the distance follow each letter of CARPET" {
   tab.press("space")
   expect typed(tab) == "" and steps(tab) == "5" and turns(tab) == ["CARPET"]
   expect tab.is_visible("1 word, par 3")
+}
+
+test "README.md's example wins First Flutter, by the steps that it shows" {
+  tab = open_game()
+  var seen = List<Text>()
+  for word in ["CARPET", "PUFFIN", "WHISKER"] {
+    var distances = List<Text>()
+    for letter in word.chars {
+      type_letters(tab, "{letter}")
+      distances.push(steps(tab))
+    }
+
+    tab.press("enter")
+    seen.push(distances.join(", "))
+  }
+
+  expect seen == ["4, 5, 6, 7, 6, 5", "6, 7, 8, 9, 8, 7", "8, 9, 10, 10, 11, 10, 9"]
+  expect ending(tab) == "3 chicks hatched!" and words_and_par(tab) == "3 words, par 3"
 }
 
 test "letters can't be taken back" {
