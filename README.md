@@ -161,88 +161,97 @@ page as its model says. They say which controls can reach the functions that cha
 saves, so they wouldn't notice a new such function, or code that used the browser's storage
 directly. The proofs about hints and par take a beach's words to be in capitals, which is tested.
 
-- **Rule 1.** *Proved:* The whole rule is proved, and so is that he never leaves a stone while the
-  letters still fit it.
+- **Rule 1.** *Proved:* He guesses just as the rule says, and never leaves a stone while the letters
+  still fit it.
 - **Rule 2.** *Proved:* A step goes to a neighboring cell, on a shortest way to his goal, as
   directly as any could, and never off the grid. His trail has every step. Only the keyboard or the
-  game's own keys can type a letter or end a word.† *Only tested:* Which of two equally direct steps
-  he takes is tested, and so is that a rehearsal is drawn where he'd go.
+  game's own keys can type a letter or end a word.†
+  *Only tested:* He takes the expected one of two equally direct steps, and a rehearsal is drawn
+  where he'd go.
 - **Rule 3.** *Proved:* No move drops a letter. Only Start over and the choice of a beach, which
-  includes a link's Play, can drop a game that's being played.† *Only tested:* Choosing the beach
-  that you're already on keeps its game.
-- **Rule 4.** *Proved:* The whole rule is proved, apart from the picture. *Only tested:* The
-  scratches are drawn.
-- **Rule 5.** *Proved:* The whole rule is proved. The free move is a walk with every step toward the
-  nest, and leaves him strictly nearer than when the word began or ended.
+  includes a link's Play, can drop a game that's being played.†
+  *Only tested:* Choosing the beach that you're already on keeps its game.
+- **Rule 4.** *Proved:* His record changes just as the rule says.
+  *Only tested:* The scratches are drawn.
+- **Rule 5.** *Proved:* The free move is just as long as the rule says. It is a walk with every step
+  toward the nest, and leaves him strictly nearer than when the word began or ended.
 - **Rule 6.** *Proved:* A game is won and lost just as the rule says. Once it's over, neither a
   letter nor Enter changes it.
 - **Rule 7.** *Proved:* Until he gives up, the bubble's words are his guess. Whenever the scene is
   drawn, so is the bubble, on top of any rehearsal. The place that's worked out for it is above him
-  and inside the picture, wherever he is on the grid. *Only tested:* The animation keeps him on the
-  grid. The panel and the bubble's pixels are read back at each edge and on a phone, though the
-  pixels tell only SHEEP and SHELL apart by their letters. The panel stays in sight with the keys on
-  32 sizes of touch screen, from 320 by 480 and 568 by 280 up.
+  and inside the picture, wherever he is on the grid.
+  *Only tested:* The animation keeps him on the grid. The panel and the bubble's pixels are read
+  back at each edge and on a phone, though the pixels tell only SHEEP and SHELL apart by their
+  letters. The panel stays in sight with the keys on 32 sizes of touch screen, from 320 by 480 and
+  568 by 280 up.
 - **Rule 8.** *Proved:* A game hatches just the chicks that the rule says, given its par and whether
   it had a hint, so a win with a stumble hatches exactly one. Recording a result keeps the better
-  one, and changes no other beach's. Only the keys can record one.† *Only tested:* A win is saved
-  and shown for the right beach, and the total is right.
+  one, and changes no other beach's. Only the keys can record one.†
+  *Only tested:* A win is saved and shown for the right beach, and the total is right.
 - **Rule 9.** *Proved:* If a hint names a word and a number, that many listed words win, beginning
   with that one. If it says to give a word up, he can still be led off. It says to start over only
   if the solver finds no plan, and it stays true for as long as it's offered. Only a new game
-  forgives it.† *Only tested:* A hint to give a word up is needed, which is checked up to three
-  words ahead. A hint stays while its word is typed, and taking one is noted.
+  forgives it.†
+  *Only tested:* A hint to give a word up is needed, which is checked up to three words ahead. A
+  hint stays while its word is typed, and taking one is noted.
 - **Rule 10.** *Proved:* The solver and a rehearsal foresee the game that typing gives. The solver's
   plan wins, no shorter one does, and it misses none within its limit. Every made beach that can be
-  played has its true par, and every tide can be won in four words. *Only tested:* The twelve pars
-  and a month of tides' are the fewest, by trying every list of words. A tide is found for each date
-  of a year, and the tide of 2027-03-01 stays the same.
+  played has its true par, and every tide can be won in four words.
+  *Only tested:* The twelve pars and a month of tides' are the fewest, by trying every list of
+  words. A tide is found for each date of a year, and the tide of 2027-03-01 stays the same.
 - **Rule 11.** *Proved:* An unfinished game's text reads back as that very game, so long as its
   beach is found again, and a hint still counts. A game that's over has no text. Outside a trial,
-  each letter, word, hint and new game asks the browser to keep the game as it now is.† *Only
-  tested:* The beach is found again, the browser gives the game back, and the picture shows it with
-  no replay.
+  each letter, word, hint and new game asks the browser to keep the game as it now is.†
+  *Only tested:* The beach is found again, the browser gives the game back, and the picture shows it
+  with no replay.
 - **Rule 12.** *Proved:* The kept game is read only as the page opens. Only the keys, Hint, Start
-  over, the choice of a beach and a new game after an ending can write it.† *Only tested:* Games are
-  played in up to three tabs at once, and a spare key keeps nothing.
+  over, the choice of a beach and a new game after an ending can write it.†
+  *Only tested:* Games are played in up to three tabs at once, and a spare key keeps nothing.
 - **Rule 13.** *Proved:* No text reads as a game that's over, or as other moves than it lists, since
   that's checked on every read. Damage that spells another legal game can't be noticed. Keeping a
-  game touches no best result.† *Only tested:* The page carries on with damaged saves and with full
-  storage.
+  game touches no best result.†
+  *Only tested:* The page carries on with damaged saves and with full storage.
 - **Rule 14.** *Proved:* Opening or closing the maker leaves the game as it was.† No code can give a
-  made beach another layout's par. *Only tested:* The maker's controls work by mouse, keys and
-  touch, and a link's Play drops its changes.
+  made beach another layout's par.
+  *Only tested:* The maker's controls work by mouse, keys and touch, and a link's Play drops its
+  changes.
 - **Rule 15.** *Proved:* A beach that's judged playable keeps every part of the rule, and one that's
-  refused breaks some part. *Only tested:* The right stones and words are on offer, and Save and
-  "Try it" are available together. The twelve beaches and a year of tides keep the rule.
+  refused breaks some part.
+  *Only tested:* The right stones and words are on offer, and Save and "Try it" are available
+  together. The twelve beaches and a year of tides keep the rule.
 - **Rule 16.** *Proved:* Sorting a beach's pieces loses none, and gives one layout whatever their
   order. Two made beaches share a result just when those layouts are the same. None shares one with
   a built-in beach or a tide, given that no name of those begins with "made ". Saving a layout again
-  adds no second entry. *Only tested:* A beach is sorted and its name is trimmed before it's judged,
-  and nothing else changes. A game takes its beach's new name.
+  adds no second entry.
+  *Only tested:* A beach is sorted and its name is trimmed before it's judged, and nothing else
+  changes. A game takes its beach's new name.
 - **Rule 17.** *Proved:* Saving or removing one beach loses no other, so long as the list can be
-  read. Only Save and a link's Play add to the list, and a beach is removed only after a yes.† *Only
-  tested:* The beach that's removed is the one that was asked about. Saving is tried from two tabs,
-  and with full storage.
-- **Rule 18.** *Proved:* The text in a link reads back as the same name and layout. *Only tested:*
-  That text gets into the address and out again. Play, "Not now" and a refusal do what the rule
-  says.
+  read. Only Save and a link's Play add to the list, and a beach is removed only after a yes.†
+  *Only tested:* The beach that's removed is the one that was asked about. Saving is tried from two
+  tabs, and with full storage.
+- **Rule 18.** *Proved:* The text in a link reads back as the same name and layout.
+  *Only tested:* That text gets into the address and out again. Play, "Not now" and a refusal do
+  what the rule says.
 - **Rule 19.** *Proved:* A playable beach that's saved and judged again is the very same. Only "Try
   it" begins a trial, as a new game, and only "Back to the maker" or a link's Play ends one.† The
   game, its hint and the draft that were set aside then come back exactly.† During a trial no result
-  is recorded, and the kept game isn't written.† *Only tested:* "Try it" and Save are handed the
-  same beach, and the maker shows the draft that comes back. Save can't be reached from a trial. Its
-  screen and endings are right, and no egg hatches in its picture.
+  is recorded, and the kept game isn't written.†
+  *Only tested:* "Try it" and Save are handed the same beach, and the maker shows the draft that
+  comes back. Save can't be reached from a trial. Its screen and endings are right, and no egg
+  hatches in its picture.
 - **Rule 20.** *Proved:* A press joins the end of a line, and lifting a finger doesn't change the
-  order. Only the first can be typed, and it can just when it's no longer held. *Only tested:* A
-  finger is matched to its press, and swipes and stray taps are dropped. Up to three fingers are
-  tried, in random orders.
-- **Rule 21.** None of it is proved. *Only tested:* Eight ways to uncover the maker are tried
-  against six ways to change it, by finger and by mouse.
+  order. Only the first can be typed, and it can just when it's no longer held.
+  *Only tested:* A finger is matched to its press, and swipes and stray taps are dropped. Up to
+  three fingers are tried, in random orders.
+- **Rule 21.** None of it is proved.
+  *Only tested:* Eight ways to uncover the maker are tried against six ways to change it, by finger
+  and by mouse.
 - **Rule 22.** *Proved:* The room that's found for notices is inside the area that it's looked for
-  in, and clear of each part that it's told to avoid. *Only tested:* Those parts are measured, and
-  five notices fit in that room, on the 32 sizes of screen.
-- **Rule 23.** None of it is proved. *Only tested:* A script kills Chromium's GPU process, and
-  compares the window before and after.
+  in, and clear of each part that it's told to avoid.
+  *Only tested:* Those parts are measured, and five notices fit in that room, on the 32 sizes of
+  screen.
+- **Rule 23.** None of it is proved.
+  *Only tested:* A script kills Chromium's GPU process, and compares the window before and after.
 
 Tests also check what seven of the twelve tips say of their beaches, and the other five give a rule
 or general advice. They read pixels back for the fox, his line of sight, the stones, the dunes and
